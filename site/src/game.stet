@@ -1,0 +1,83 @@
+// A story and its secret hopes. The deal is private to this file, and a view can only get at a hope
+// through `private_hope` or `revealed_deal`.
+import ./deal { Deal }
+import ./hopes { Hope }
+import ./map { Scene }
+import ./players { Both, Player }
+import ./story { Offer, Story }
+
+pub type Stage = drawing | telling | guessing | revealed
+
+pub type Game {
+  dealt: Deal,
+  pub readonly story: Story = Story(),
+  pub readonly has_drawn: Both<Bool> = Both { first: false, second: false },
+  // The player who has the screen to themselves, while the other looks away.
+  pub readonly looking: Player? = none,
+  // What each player took the other's hope to be. This is none until the hopes are revealed.
+  pub readonly guesses: Both<Hope?>? = none,
+}
+  claim if @guesses is not none { @story.turns.size == 6 }
+
+pub fn Game.new(dealt: Deal) -> Game {
+  claim result.looking is none and result.revealed_deal() is none
+
+  Game { dealt }
+}
+
+pub fn Game.stage(self) -> Stage {
+  if @guesses is not none { return :revealed }
+  if @story.is_over() { return :guessing }
+  if @has_drawn.first and @has_drawn.second { :telling } else { :drawing }
+}
+
+// The hope of the player who's looking.
+pub fn Game.private_hope(self) -> Hope? {
+  claim result == match @looking {
+    some(:first) => some(@dealt.hopes.first)
+    some(:second) => some(@dealt.hopes.second)
+    none => none
+  }
+
+  @dealt.hopes.of(try @looking)
+}
+
+pub fn Game.revealed_deal(self) -> Deal? {
+  claim if result is not none { map.is_ending(@story.scene()) }
+  claim if @stage() == :revealed { result == @dealt }
+
+  if @guesses is none { none } else { @dealt }
+}
+
+// Only one player can look at a time.
+pub fn Game.look(edit self, player: Player) {
+  claim @looking == (old @looking else player)
+
+  if @looking is not none { return }
+  @looking = player
+}
+
+pub fn Game.hide(edit self) {
+  claim @looking is none
+
+  if @looking.take() is some(player) { @has_drawn.of(player) = true }
+}
+
+fn Game.can_move(self) -> Bool { @stage() == :telling and @looking is none }
+
+pub fn Game.choose(edit self, scene: Scene) -> Bool {
+  claim if result { @private_hope() is none }
+
+  @can_move() and @story.choose(scene)
+}
+
+// The string is never handed over while a hope is showing.
+pub fn Game.pass(edit self, offer: Offer) -> Bool {
+  claim if result { @private_hope() is none }
+
+  @can_move() and @story.pass(offer)
+}
+
+pub fn Game.turn_over(edit self, guesses: Both<Hope?>) {
+  if @stage() == :guessing { @guesses = guesses }
+}

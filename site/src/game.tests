@@ -1,0 +1,50 @@
+const no_guesses: Both<Hope?> = Both { first: none, second: none }
+
+fn new_game() -> Game {
+  Game(Deal.for_hopes(Both { first: :leaves, second: :kept }) else panic("these make a deal"))
+}
+
+fn drawn_game() -> Game {
+  var game = new_game()
+  for player in Player.all {
+    game.look(player)
+    game.hide()
+  }
+
+  game
+}
+
+test "the story waits until both have drawn, and each sees only their own hope" {
+  var game = new_game()
+  game.look(:second)
+  game.look(:first)
+  expect game.private_hope() == :kept
+  game.hide()
+  expect game.private_hope() is none and not game.pass(Offer { left: 1, right: 2 })
+  game.look(:first)
+  expect game.private_hope() == :leaves
+  game.hide()
+  expect game.pass(Offer { left: 1, right: 2 })
+}
+
+test "nobody can move while a hope is showing" {
+  var game = drawn_game()
+  expect game.pass(Offer { left: 1, right: 2 })
+  game.look(:first)
+  expect not game.choose(1)
+}
+
+test "the hopes can be turned over at the end, once, and no sooner" {
+  var game = drawn_game()
+  while game.stage() == :telling {
+    game.turn_over(no_guesses)
+    expect game.revealed_deal() is none
+    ways = map.exits(game.story.scene())
+    expect game.pass(Offer { left: ways[0], right: ways[1] }) and game.choose(ways[0])
+  }
+
+  expect game.story.turns.size == 6 and game.revealed_deal() is none
+  game.turn_over(no_guesses)
+  game.turn_over(Both { first: :kept, second: :leaves })
+  expect game.revealed_deal()?.agreement == 35 and game.guesses == no_guesses
+}
