@@ -1,0 +1,12 @@
+// The tales that the page comes with.
+import ./script { read_tale }
+import ./tale { Tale }
+
+pub type Book = tern_point
+
+const tern_point_script: Str = embed "tales/tern_point.txt"
+
+// These are in the order of Book's cases.
+const tales = [read_tale(tern_point_script)]
+
+pub fn Book.tale(self) -> read Tale { tales[Int(self)] }
