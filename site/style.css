@@ -23,3 +23,46 @@
 h1, h2, h3 { font-weight: 500; letter-spacing: 0 }
 
 .page { max-width: 84rem; margin: 0 auto; padding: 0.9rem clamp(0.9rem, 2.5vw, 2rem) 1.5rem }
+
+/* Each player has a color, and so does each question. */
+.first { --player: #7fd6c8 }
+.second { --player: #d3b3ff }
+.road { --question: #9cc8f5 }
+.place { --question: #ecc774 }
+.heart { --question: #f5a9b8 }
+
+.who { color: var(--player); overflow-wrap: anywhere }
+.prose { font-family: var(--serif); font-size: 1.15rem; line-height: 1.45 }
+.aside { color: var(--faint) }
+
+.eyebrow {
+  color: var(--faint);
+  font-family: var(--font-sans);
+  font-size: 0.75rem;
+  letter-spacing: 0.12em;
+  text-transform: uppercase;
+}
+
+button.go {
+  height: auto;
+  padding: 0.7rem 1.5rem;
+  border: 0;
+  border-radius: 2rem;
+  background: var(--player, var(--string));
+  color: var(--night);
+  font-size: 1rem;
+  font-weight: 600;
+  white-space: normal;
+}
+
+button.go:hover:enabled { filter: brightness(1.1) }
+
+/* A heading takes the focus only so that a screen reader says it. */
+[tabindex="-1"]:focus { outline: none }
+
+@keyframes rise { from { opacity: 0; translate: 0 0.8rem } }
+@keyframes turn-over { from { transform: perspective(60rem) rotateY(90deg) } }
+
+@media (prefers-reduced-motion: reduce) {
+  * { animation: none !important; transition: none !important }
+}

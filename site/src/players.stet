@@ -14,3 +14,20 @@ pub fn Both.of(self, player: Player) -> edit T {
     :second => @second
   }
 }
+
+// The page says whose turn it is, and who has to look away, so the two names must never be blank or
+// the same.
+pub fn shown_name(typed: Both<Text>, player: Player) -> Text {
+  name = typed_or_default(typed, player)
+  is_taken = name.equals_no_case_ascii(typed_or_default(typed, player.other()))
+  if is_taken { "{name} {Int(player) + 1}" } else { name }
+}
+
+fn typed_or_default(typed: Both<Text>, player: Player) -> Text {
+  name = typed.of(player).trim()
+  if name.is_empty() { "Player {Int(player) + 1}" } else { name }
+}
+
+expect shown_name(Both { first: " Ada ", second: "" }, :first) == "Ada"
+expect shown_name(Both { first: "Ada", second: " " }, :second) == "Player 2"
+expect shown_name(Both { first: "Sam", second: "sam" }, :second) == "sam 2"

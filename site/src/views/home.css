@@ -1,0 +1,26 @@
+.home {
+  display: grid;
+  grid-template-columns: repeat(auto-fit, minmax(min(24rem, 100%), 1fr));
+  gap: 2rem 3.5rem;
+  align-items: center;
+  margin: 1.2rem 0 2.2rem;
+}
+
+form { display: grid; gap: 1rem }
+h1 { font-size: clamp(2.3rem, 4.6vw, 3.8rem); line-height: 1 }
+.names { display: grid; grid-template-columns: 1fr 1fr; gap: 1rem }
+.names input { min-width: 0; background: var(--cloth) }
+.go { justify-self: start }
+
+.rules {
+  display: grid;
+  grid-template-columns: repeat(auto-fit, minmax(min(16rem, 100%), 1fr));
+  gap: 1.2rem 2.5rem;
+  padding: 0;
+  list-style: none;
+  color: var(--faint);
+}
+
+.rules li { counter-increment: rule }
+.rules h2 { margin-bottom: 0.3rem; color: var(--paper); font-size: 1.35rem }
+.rules h2::before { content: counter(rule) ". "; color: var(--string) }

@@ -1,0 +1,57 @@
+// The first screen, where two friends sit down.
+import ../map
+import ../players { Player }
+import ../sitting
+import ./cradle { Cradle }
+
+pub view Home() {
+  <div class="home">
+    <form on.submit={sitting.deal_hopes()}>
+      <p class="eyebrow">"Two friends · one screen · ten minutes"</p>
+      <h1>"Your Turn to Hold It"</h1>
+      <p class="prose">
+        "Pass a story back and forth like a loop of string. You each have a secret hope for how it "
+        "ends, and you may not say what it is."
+      </p>
+      <div class="names">
+        for player in Player.all {
+          <label class={player.name}>
+            <span class="who">
+              if player == :first { "First player" } else { "Second player" }
+            </span>
+            <input
+              maxlength="16"
+              autocomplete="off"
+              placeholder="A name, if you like"
+              value={sitting.names.of(player)}
+              on.input={sitting.rename(player, value)}
+            />
+          </label>
+        }
+      </div>
+      <button class="go">"Deal the hopes"</button>
+    </form>
+    <Cradle words={sitting.words} path={[map.opening]}/>
+  </div>
+  <Rules/>
+}
+
+pub view Rules() {
+  <ol class="rules">
+    <li>
+      <h2>"Draw a hope"</h2>
+      "Of the nine endings, three grant your hope. Just one of those grants your friend’s too. "
+      "Talk all you like, but never name your hope."
+    </li>
+    <li>
+      <h2>"Choose, then offer"</h2>
+      "On your turn, choose which of two events happens. Then pick the two that your friend will "
+      "choose between. You have three turns each."
+    </li>
+    <li>
+      <h2>"Read each other"</h2>
+      "Each event leans toward two hopes. Watch what your friend chooses and offers, and make room "
+      "for it. From turn 3, endings start to close."
+    </li>
+  </ol>
+}

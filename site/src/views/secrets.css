@@ -1,0 +1,48 @@
+.drawing, .secret, .hope-card { display: grid; gap: 1rem; justify-items: center; text-align: center }
+.drawing { max-width: 40rem; margin: 3vh auto }
+h2 { font-size: 2.1rem; line-height: 1.15; overflow-wrap: anywhere }
+
+.backs { display: grid; grid-template-columns: repeat(2, minmax(0, 13.5rem)); gap: 6%; justify-content: center; width: 100%; margin: 1.2rem 0 }
+
+.back {
+  display: grid;
+  gap: 1rem;
+  justify-items: center;
+  padding: 1.6rem 0.9rem;
+  border: 6px double var(--player);
+  border-radius: 1.1rem;
+  background: var(--cloth);
+  color: var(--player);
+  font: 1.15rem var(--serif);
+  text-align: center;
+  white-space: normal;
+  overflow-wrap: anywhere;
+  rotate: -3deg;
+  transition: rotate 0.25s, translate 0.25s;
+}
+
+.back.second { rotate: 3deg }
+.back:hover { translate: 0 -0.4rem }
+.back.drawn { border-color: var(--seam); color: var(--faint); rotate: 0deg }
+.back svg { width: 85%; height: auto; fill: none; stroke: currentColor; stroke-width: 1.5; stroke-linejoin: round }
+
+.private { width: 33rem; border: 1px solid var(--player); background: var(--cloth) }
+.private::backdrop { background: #171d2ee8 }
+
+.hope-card {
+  align-content: center;
+  gap: 0.6rem;
+  width: 100%;
+  padding: 1.3rem 1rem;
+  border-top: 0.5rem solid var(--player);
+  border-radius: 0.8rem;
+  background: var(--paper);
+  color: var(--ink);
+  animation: turn-over 0.5s backwards;
+  --faint: #6a6070;
+}
+
+.wish { font: italic 1.6rem / 1.2 var(--serif); text-wrap: balance }
+.granting { display: grid; gap: 0.7rem; padding: 0; list-style: none }
+.granting li { display: grid; justify-items: center }
+cite { font: 1.1rem / 1.5 var(--serif) }

@@ -1,0 +1,118 @@
+// Drawing a hope, and looking at it again, while the other player looks away.
+import widgets/dialog
+import ../game { Game }
+import ../hopes { Hope }
+import ../map
+import ../players { Player }
+import ../sitting { name_of }
+import ./tags { HopeTag, Leanings }
+
+// The button that shows a hope waits this long, so that a double click can't land on it.
+const time_to_look_away = 800ms
+const longest_look = 30s
+
+// The player who has asked to see their hope.
+var asking: Player? = none
+
+pub fn ask_to_look(player: Player) { @asking = player }
+
+fn put_away() {
+  sitting.hide()
+  @asking = none
+}
+
+pub view Drawing(current: Game) {
+  <section class="drawing">
+    <p class="eyebrow">{sitting.words.title}</p>
+    <h2 tabindex="-1" autofocus>{sitting.words.title_of(map.opening)}</h2>
+    <p class="prose">{sitting.words.events[map.opening].text}</p>
+    <div class="backs">
+      for player in Player.all {
+        has_drawn = current.has_drawn.of(player)
+        <button
+          class="plain back {player.name}"
+          class.drawn={has_drawn}
+          on.click={ask_to_look(player)}
+        >
+          <svg viewBox="0 0 120 150" aria-hidden="true">
+            <path d="M 20 12 H 100 L 20 96 L 60 138 L 100 96 L 20 12 V 138 L 100 54 L 60 12 L 20 54 L 100 138 V 12 M 20 138 H 100"/>
+          </svg>
+          if has_drawn {
+            "{name_of(player)} has drawn"
+          } else {
+            "{name_of(player)}, draw your hope"
+          }
+        </button>
+      }
+    </div>
+    <p class="aside">"Draw one at a time. The story begins when you both have a hope."</p>
+  </section>
+}
+
+pub view PrivateLook(current: Game) {
+  player = @asking else return
+
+  <dialog.Dialog
+    class="private {player.name}"
+    aria-label="{name_of(player)}’s hope"
+    on.close={put_away()}
+  >
+    if current.private_hope() is some(hope) {
+      <ShownHope hope={hope}/>
+    } else {
+      <Warning player={player}/>
+    }
+  </dialog.Dialog>
+}
+
+view Warning(player: Player) {
+  var is_ready = false
+
+  task get_ready {
+    await sleep(time_to_look_away)
+    @is_ready = true
+  }
+
+  <div class="secret">
+    <h2>"{name_of(player.other())}, look away"</h2>
+    <p class="aside">"The next card is for {name_of(player)} alone."</p>
+    <button class="go" disabled={not @is_ready} on.click={sitting.look(player)}>
+      "I’m {name_of(player)}. Show my hope"
+    </button>
+    <button class="ghost" on.click={put_away()}>"Not now"</button>
+  </div>
+}
+
+// A hope that's left on the screen is put away, since anyone might come back to it.
+view ShownHope(hope: Hope) {
+  task hide_in_time {
+    await sleep(longest_look)
+    put_away()
+  }
+
+  task hide_on_leaving {
+    await Window.wait_for(["blur", "visibilitychange"])
+    put_away()
+  }
+
+  <div class="secret" tabindex="-1" autofocus>
+    <HopeCard heading="You hope that" hope={hope}/>
+    <p class="aside">
+      "These three endings grant it. Just one of them grants your friend’s hope too."
+    </p>
+    <ul class="granting">
+      for ending in map.endings.filter(ending => map.grants(ending, hope)) {
+        <li><cite>{sitting.words.title_of(ending)}</cite><Leanings scene={ending}/></li>
+      }
+    </ul>
+    <button class="go" on.click={put_away()}>"Hide my hope"</button>
+  </div>
+}
+
+pub view HopeCard(heading: Str, hope: Hope) {
+  <div class="hope-card">
+    <p class="eyebrow">{heading}</p>
+    <p class="wish">{sitting.words.wish(hope)}</p>
+    <HopeTag hope={hope}/>
+  </div>
+}

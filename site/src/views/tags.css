@@ -1,0 +1,13 @@
+.leanings { display: inline-flex; flex-wrap: wrap; gap: 0.3rem }
+
+.hope-tag {
+  display: inline-flex;
+  gap: 0.3em;
+  align-items: center;
+  padding: 0.1rem 0.5rem;
+  border-radius: 1rem;
+  background: var(--question);
+  color: var(--ink);
+  font: 500 0.76rem / 1.5 var(--font-sans);
+  white-space: nowrap;
+}
