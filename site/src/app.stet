@@ -1,8 +1,10 @@
+import icons { Icon }
 import ./game { Game }
-import ./sitting
-import ./views/cradle { Cradle }
+import ./players { Player }
+import ./sitting { name_of }
 import ./views/home { Home }
-import ./views/secrets { Drawing, PrivateLook }
+import ./views/secrets { Drawing, PrivateLook, ask_to_look }
+import ./views/telling { Telling }
 
 view Page() {
   <main class="page dark">
@@ -11,9 +13,23 @@ view Page() {
 }
 
 view Play(current: Game) {
+  <TopBar can_look={current.stage() is :telling | :guessing}/>
   match current.stage() {
     :drawing => <Drawing current={current}/>
-    else => <Cradle words={sitting.words} path={current.story.path()}/>
+    else => <Telling told={current.story}/>
   }
   <PrivateLook current={current}/>
+}
+
+view TopBar(can_look: Bool) {
+  <header>
+    <h1>"Your Turn to Hold It"</h1>
+    if can_look {
+      for player in Player.all {
+        <button class="ghost who {player.name}" on.click={ask_to_look(player)}>
+          <Icon name={icons.eye}/>"{name_of(player)}’s hope"
+        </button>
+      }
+    }
+  </header>
 }

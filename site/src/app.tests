@@ -1,5 +1,5 @@
 import test_tabs { css, open_tab, wait }
-import ./steps { draw, show_hope, sit_down }
+import ./steps { begin_story, draw, mark, offer, play, show_hope, sit_down }
 
 test "the opening's relationships are strung between four hands" with test_tabs {
   tab = open_tab("/")
@@ -36,4 +36,72 @@ test "a hope that's left showing is put away" with test_tabs {
   expect tab.count(css(".wish")) == 0
   tab.click("Ben, draw your hope")
   expect tab.count(css(".wish")) == 0
+}
+
+test "a player receives just the two events that were offered, and then offers the next two"
+    with test_tabs {
+  tab = begin_story()
+  expect tab.texts(css(".prompt h2")) == ["Ben, pick two to offer Ada"]
+  offer(tab, "A third letter", "A room to let")
+  expect tab.texts(css(".prompt h2")) == ["Ada, your turn to hold it. Which happens?"]
+  expect tab.texts(css(".event .title")) == ["A room to let", "A third letter"]
+  expect tab.texts(css(".event .hope-tag"))
+    == ["Ines leaves", "House shared", "Ines stays", "A romance"]
+  expect tab.is_disabled("Let it happen")
+  mark(tab, "A third letter")
+  tab.double_click("Let it happen")
+  expect tab.texts(css(".prompt h2")) == ["Ada, pick two to offer Ben"]
+  expect tab.texts(css(".eyebrow")) == ["Ada chose", "Turn 1 of 6"]
+  expect tab.texts(css(".event .title"))
+    == ["Ines takes the wheel", "Counting buckets", "School on the stairs", "One candle"]
+  offer(tab, "One candle", "Counting buckets")
+  expect tab.texts(css(".prompt h2")) == ["Ben, your turn to hold it. Which happens?"]
+  expect tab.texts(css(".eyebrow")) == ["Ada chose", "Turn 2 of 6"]
+}
+
+test "an offer needs exactly two cards" with test_tabs {
+  tab = begin_story()
+  mark(tab, "A room to let")
+  expect tab.is_disabled("Pass the string to Ada")
+  mark(tab, "An open return")
+  mark(tab, "A third letter")
+  expect tab.texts(css("[aria-pressed=true] .title")) == ["An open return", "A third letter"]
+  mark(tab, "A third letter")
+  expect tab.is_disabled("Pass the string to Ada")
+}
+
+test "marking an event tries it on the string, and unmarking it lets go" with test_tabs {
+  tab = begin_story()
+  offer(tab, "A man with a tape measure", "A room to let")
+  before = tab.attribute(css(".cradle"), "aria-label")
+  mark(tab, "A man with a tape measure")
+  expect tab.attribute(css(".cradle"), "aria-label")
+    == "Ines and Tomas: close. Ines and Marit: steady. Ines and Abel: steady. "
+      + "Tomas and Marit: slack. Tomas and Abel: steady. Marit and Abel: frayed."
+  expect tab.count(css(".loop.frayed")) == 1
+  mark(tab, "A man with a tape measure")
+  expect tab.attribute(css(".cradle"), "aria-label") == before
+}
+
+test "from the third turn, a card names the endings that it rules out" with test_tabs {
+  tab = begin_story()
+  play(tab, "A third letter", "A room to let")
+  expect tab.count(css(".closes")) == 0
+  play(tab, "One candle", "Counting buckets")
+  offer(tab, "Father’s fiddle", "The wrong chair")
+  expect tab.texts(css(".closes")) == [
+    "Rules out: Postcards in the hall · The open door",
+    "Rules out: Room on the sofa · The boatyard",
+  ]
+}
+
+test "a player can look at their own hope again on anyone's turn" with test_tabs {
+  tab = sit_down()
+  wishes = [draw(tab, "Ada"), draw(tab, "Ben")]
+  for i, name in ["Ada", "Ben"] {
+    tab.click("{name}’s hope")
+    show_hope(tab, name)
+    expect tab.texts(css(".wish")) == [wishes[i]]
+    tab.click("Hide my hope")
+  }
 }

@@ -134,6 +134,11 @@ pub fn endings_ahead(scene: Scene) -> List<Scene> {
   endings.filter(ending => leads_to(scene, ending))
 }
 
+// The endings that are given up by going from one scene to the next.
+pub fn endings_closed(from: Scene, next: Scene) -> List<Scene> {
+  endings_ahead(from).filter(ending => not leads_to(next, ending))
+}
+
 // Each scene of a route is an exit of the one before it.
 pub spec fn is_route(scenes: [Scene]) -> Bool {
   every i in 1..scenes.size { exits(scenes[i - 1]).has(scenes[i]) }

@@ -1,8 +1,10 @@
 // The page's state: who is playing, which tale, and the game so far.
 import ./deal { all_deals }
 import ./game { Game }
+import ./map { Scene }
 import ./players { Both, Player }
 import ./shelf { Book }
+import ./story { Offer }
 
 pub var names: Both<Text> = Both { first: "", second: "" }
 pub var book = Book.tern_point
@@ -26,3 +28,7 @@ fn change(make: fn(edit Game)) {
 pub fn look(player: Player) { change(current => current.look(player)) }
 
 pub fn hide() { change(current => current.hide()) }
+
+pub fn choose(scene: Scene) { change(current => _ = current.choose(scene)) }
+
+pub fn pass(offer: Offer) { change(current => _ = current.pass(offer)) }

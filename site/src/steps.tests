@@ -22,3 +22,25 @@ pub fn draw(tab: BrowserTab, name: Str) -> Text {
   tab.click("Hide my hope")
   wish
 }
+
+pub fn begin_story() -> BrowserTab {
+  tab = sit_down()
+  _ = draw(tab, "Ada")
+  _ = draw(tab, "Ben")
+  tab
+}
+
+pub fn mark(tab: BrowserTab, title: Str) { tab.click(css(".event .title", text: title)) }
+
+pub fn offer(tab: BrowserTab, one: Str, other: Str) {
+  mark(tab, one)
+  mark(tab, other)
+  tab.click(css(".move .go"))
+}
+
+// One player offers two events, and the other chooses the first of them.
+pub fn play(tab: BrowserTab, chosen: Str, refused: Str) {
+  offer(tab, chosen, refused)
+  mark(tab, chosen)
+  tab.click("Let it happen")
+}

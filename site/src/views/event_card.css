@@ -1,0 +1,38 @@
+.event {
+  display: grid;
+  grid-template: auto 1fr / 1fr auto;
+  gap: 0.4rem;
+  align-items: start;
+  padding: 0.8rem 0.9rem;
+  border-radius: 0.8rem;
+  background: var(--paper);
+  color: var(--ink);
+  text-align: start;
+  white-space: normal;
+  animation: rise 0.45s backwards;
+  transition: translate 0.15s, box-shadow 0.15s;
+}
+
+.event:nth-child(2) { animation-delay: 0.06s }
+.event:nth-child(3) { animation-delay: 0.12s }
+.event:nth-child(4) { animation-delay: 0.18s }
+.event:hover { translate: 0 -2px }
+.event:focus-visible { outline: 2px solid var(--paper); outline-offset: 7px }
+.event[aria-pressed="true"] { background: #fffaf0; box-shadow: 0 0 0 2px var(--night), 0 0 0 6px var(--player) }
+
+.title { font: 600 1.15rem / 1.35 var(--serif) }
+.text { grid-column: 1 / -1; font: 1rem / 1.32 var(--serif) }
+.note { grid-column: 1 / -1; color: #655b6b; font-size: 0.76rem }
+
+.tick {
+  display: grid;
+  place-items: center;
+  width: 1.55rem;
+  height: 1.55rem;
+  border: 1.5px solid var(--ink);
+  border-radius: 50%;
+  font-size: 0.8rem;
+  font-weight: 600;
+}
+
+[aria-pressed="true"] .tick { background: var(--player) }

@@ -1,0 +1,106 @@
+// The screen that both players watch while the story is told. It's given the Story alone, and so
+// can't show a hope.
+import ../hopes { Question }
+import ../map { Scene }
+import ../sitting { name_of }
+import ../story { Offer, Story }
+import ./cradle { Cradle }
+import ./event_card { EventCard }
+import ./tags { HopeTag }
+
+pub view Telling(told: Story) {
+  // The cards that the holder has picked, but not yet played.
+  var marked: List<Scene> = []
+
+  live is_choosing = told.offer is not none
+  live needed = if @is_choosing { 1 } else { 2 }
+  live options: List<Scene> = if told.offer is some(offer) {
+    [offer.left, offer.right]
+  } else {
+    map.exits(told.scene())
+  }
+
+  // Marking one card too many lets go of the earliest.
+  fn toggle(scene: Scene) {
+    if @marked.has(scene) { return @marked.retain(other => other != scene) }
+    if @marked.size == @needed { _ = @marked.remove(0) }
+    @marked.push(scene)
+  }
+
+  fn play() {
+    match replace(edit @marked, []).sorted() {
+      [scene] => sitting.choose(scene)
+      [left, right] => sitting.pass(Offer { left, right })
+      else => {}
+    }
+  }
+
+  <div class="telling {told.holder.name}">
+    <Cradle
+      words={sitting.words}
+      path={if @is_choosing { told.path() + @marked } else { told.path() }}
+    />
+    <Latest told={told}/>
+    <section class="move" key={(told.turns.size, @is_choosing)}>
+      <Prompt told={told}/>
+      <div class="options">
+        for scene in @options {
+          <EventCard
+            scene={scene}
+            after={told.scene()}
+            is_marked={@marked.has(scene)}
+            on.toggle={toggle(scene)}
+          />
+        }
+      </div>
+      <button class="go" disabled={@marked.size < @needed} on.click={play()}>
+        if @is_choosing {
+          "Let it happen"
+        } else {
+          "Pass the string to {name_of(told.holder.other())}"
+        }
+      </button>
+    </section>
+  </div>
+}
+
+view Latest(told: Story) {
+  <section class="latest">
+    <p class="eyebrow">
+      if told.turns.last() is some(turn) { "{name_of(turn.player)} chose" } else { "How it begins" }
+    </p>
+    <h2>{sitting.words.title_of(told.scene())}</h2>
+    <p class="prose">{sitting.words.events[told.scene()].text}</p>
+    <dl class="questions">
+      for question in Question.all {
+        <dt>{sitting.words.asks(question)}</dt>
+        <dd>
+          for hope in question.answers() { <HopeTag hope={hope}/> }
+        </dd>
+      }
+    </dl>
+  </section>
+}
+
+view Prompt(told: Story) {
+  chapter = sitting.words.chapters.get(told.turns.size) else return
+  is_choosing = told.offer is not none
+  turn = told.turns.size + (if is_choosing { 1 } else { 0 })
+
+  <div class="prompt">
+    <p class="eyebrow">
+      if turn == 0 { "To begin" } else { "Turn {turn} of {map.turn_count}" }
+    </p>
+    <h2 tabindex="-1" autofocus>
+      <span class="who">{name_of(told.holder)}</span>
+      if not is_choosing {
+        ", pick two to offer {name_of(told.holder.other())}"
+      } else if turn == map.turn_count {
+        ", your turn to hold it. How does it end?"
+      } else {
+        ", your turn to hold it. Which happens?"
+      }
+    </h2>
+    <p class="prose"><cite>"{chapter.title}. "</cite>{chapter.setting}</p>
+  </div>
+}
