@@ -105,3 +105,20 @@ test "a player can look at their own hope again on anyone's turn" with test_tabs
     tab.click("Hide my hope")
   }
 }
+
+test "the map lights the endings that the options, or the marked one, can still reach"
+    with test_tabs {
+  tab = begin_story()
+  expect tab.count(css(".ending.bright")) == 9
+  play(tab, "A third letter", "A room to let")
+  play(tab, "One candle", "Counting buckets")
+  play(tab, "Father’s fiddle", "The wrong chair")
+  play(tab, "A note in the lid", "Two fares")
+  offer(tab, "Asked again", "The timetable")
+  expect tab.texts(css(".ending.bright"))
+    == ["Rice on the jetty", "Four winds", "The new pilot", "The long table"]
+  mark(tab, "The timetable")
+  expect tab.texts(css(".ending.bright")) == ["Rice on the jetty", "Four winds", "The new pilot"]
+  expect tab.texts(css(".pin.marked")) == ["B"]
+    and tab.texts(css("[aria-pressed=true] .letter")) == ["B"]
+}

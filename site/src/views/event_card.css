@@ -24,7 +24,7 @@
 .text { grid-column: 1 / -1; font: 1rem / 1.32 var(--serif) }
 .note { grid-column: 1 / -1; color: #655b6b; font-size: 0.76rem }
 
-.tick {
+.letter {
   display: grid;
   place-items: center;
   width: 1.55rem;
@@ -35,4 +35,4 @@
   font-weight: 600;
 }
 
-[aria-pressed="true"] .tick { background: var(--player) }
+[aria-pressed="true"] .letter { background: var(--player) }

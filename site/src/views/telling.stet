@@ -6,7 +6,10 @@ import ../sitting { name_of }
 import ../story { Offer, Story }
 import ./cradle { Cradle }
 import ./event_card { EventCard }
+import ./story_map { Pin, StoryMap }
 import ./tags { HopeTag }
+
+const letters = ["A", "B", "C", "D"]
 
 pub view Telling(told: Story) {
   // The cards that the holder has picked, but not yet played.
@@ -41,13 +44,19 @@ pub view Telling(told: Story) {
       path={if @is_choosing { told.path() + @marked } else { told.path() }}
     />
     <Latest told={told}/>
+    <StoryMap told={told} lit={if @marked.is_empty() { @options } else { @marked }}>
+      for i, scene in @options key scene {
+        <Pin from={told.scene()} scene={scene} letter={letters[i]} is_marked={@marked.has(scene)}/>
+      }
+    </StoryMap>
     <section class="move" key={(told.turns.size, @is_choosing)}>
       <Prompt told={told}/>
       <div class="options">
-        for scene in @options {
+        for i, scene in @options key scene {
           <EventCard
             scene={scene}
             after={told.scene()}
+            letter={letters[i]}
             is_marked={@marked.has(scene)}
             on.toggle={toggle(scene)}
           />
