@@ -20,7 +20,8 @@
   --font-heading: var(--serif);
 }
 
-h1, h2, h3 { font-weight: 500; letter-spacing: 0 }
+h1, h2, h3 { font-family: var(--serif); font-weight: 500; letter-spacing: 0 }
+h1, h2, h3, p, ol, ul { margin: 0 }
 
 .page { max-width: 84rem; margin: 0 auto; padding: 0.9rem clamp(0.9rem, 2.5vw, 2rem) 1.5rem }
 

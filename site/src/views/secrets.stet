@@ -96,7 +96,7 @@ view ShownHope(hope: Hope) {
   }
 
   <div class="secret" tabindex="-1" autofocus>
-    <HopeCard heading="You hope that" hope={hope}/>
+    <HopeCard heading="Your secret hope" hope={hope}/>
     <p class="aside">
       "These three endings grant it. Just one of them grants your friend’s hope too."
     </p>

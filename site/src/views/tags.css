@@ -1,4 +1,4 @@
-.leanings { display: inline-flex; flex-wrap: wrap; gap: 0.3rem }
+.leanings { display: inline-flex; flex-wrap: wrap; gap: 0.3rem; vertical-align: middle }
 
 .hope-tag {
   display: inline-flex;
