@@ -1,5 +1,5 @@
 import test_tabs { css, open_tab, wait }
-import ./steps { begin_story, draw, mark, offer, play, show_hope, sit_down }
+import ./steps { begin_story, begin_with_hopes, draw, mark, offer, play, show_hope, sit_down }
 
 test "the opening's relationships are strung between four hands" with test_tabs {
   tab = open_tab("/")
@@ -121,4 +121,26 @@ test "the map lights the endings that the options, or the marked one, can still 
   expect tab.texts(css(".ending.bright")) == ["Rice on the jetty", "Four winds", "The new pilot"]
   expect tab.texts(css(".pin.marked")) == ["B"]
     and tab.texts(css("[aria-pressed=true] .letter")) == ["B"]
+}
+
+test "a reload keeps the story and whose turn it is, but not a hope that was showing"
+    with test_tabs {
+  tab = sit_down()
+  wish = draw(tab, "Ada")
+  _ = draw(tab, "Ben")
+  play(tab, "A third letter", "A room to let")
+  offer(tab, "One candle", "Counting buckets")
+  before = tab.screen()
+  for _ in 0..2 {
+    tab.click("Ada’s hope")
+    show_hope(tab, "Ada")
+    expect tab.texts(css(".wish")) == [wish]
+    tab.reload()
+    expect tab.screen() == before
+  }
+}
+
+test "a saved game whose hopes can't both come true isn't loaded" with test_tabs {
+  expect not begin_with_hopes("leaves", "kept").is_visible("Deal the hopes")
+  expect begin_with_hopes("leaves", each("stays", "nonsense")).is_visible("Deal the hopes")
 }

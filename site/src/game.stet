@@ -1,5 +1,6 @@
 // A story and its secret hopes. The deal is private to this file, and a view can only get at a hope
-// through `private_hope` or `revealed_deal`.
+// through `private_hope` or `revealed_deal`. The only other way out is the saved form, at the end.
+import json { Json }
 import ./deal { Deal }
 import ./hopes { Hope }
 import ./map { Scene }
@@ -80,4 +81,39 @@ pub fn Game.pass(edit self, offer: Offer) -> Bool {
 
 pub fn Game.turn_over(edit self, guesses: Both<Hope?>) {
   if @stage() == :guessing { @guesses = guesses }
+}
+
+// A game is saved as its moves, and loaded by playing them again, so a saved game that breaks a
+// rule is refused. Who was looking isn't saved, since someone else may be there after a reload.
+pub data SavedGame {
+  hopes: Both<Hope>,
+  has_drawn: Both<Bool>,
+  turns: List<(Offer, Scene)>,
+  offer: Offer?,
+  guesses: Both<Hope?>?,
+}
+
+SavedGame is Json
+
+pub fn Game.saved(self) -> SavedGame {
+  SavedGame {
+    hopes: @dealt.hopes,
+    has_drawn: @has_drawn,
+    turns: @story.turns.map(turn => (turn.received, turn.chosen)),
+    offer: @story.offer,
+    guesses: @guesses,
+  }
+}
+
+pub fn SavedGame.load(self) -> Game? {
+  claim if result is some(loaded) { loaded.private_hope() is none }
+
+  var loaded = Game { dealt: try Deal.for_hopes(@hopes), has_drawn: @has_drawn }
+  for (received, chosen) in @turns {
+    if not loaded.pass(received) or not loaded.choose(chosen) { return none }
+  }
+
+  if @offer is some(offer) and not loaded.pass(offer) { return none }
+  if @guesses is some(guesses) { loaded.turn_over(guesses) }
+  loaded
 }

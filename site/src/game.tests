@@ -48,3 +48,9 @@ test "the hopes can be turned over at the end, once, and no sooner" {
   game.turn_over(Both { first: :kept, second: :leaves })
   expect game.revealed_deal()?.agreement == 35 and game.guesses == no_guesses
 }
+
+test "a saved game can't skip a turn, or reveal the hopes early" {
+  saved = drawn_game().saved()
+  expect SavedGame { ..saved, turns: [(Offer { left: 5, right: 6 }, 5)] }.load() is none
+  expect SavedGame { ..saved, guesses: no_guesses }.load()?.stage() == :telling
+}

@@ -1,5 +1,6 @@
 // Every tale asks the same three questions, in its own words, and each has three answers. A hope is
 // one of those nine answers.
+import json { Json }
 
 // Where does the young one end up, what becomes of the place, and what are the old pair to each
 // other?
@@ -16,5 +17,7 @@ pub table Hope | question: Question {
   friendship   | :heart
   farewell     | :heart
 }
+
+Hope is Json
 
 pub fn Question.answers(self) -> List<Hope> { Hope.all.filter(hope => hope.question == self) }

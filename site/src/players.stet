@@ -1,3 +1,5 @@
+import json { Json }
+
 pub type Player = first | second
 
 pub table Player.other(self) -> Player {
@@ -7,6 +9,7 @@ pub table Player.other(self) -> Player {
 
 // One value for each player.
 pub data Both<T> { first: T, second: T }
+Both<T: Json> is Json
 
 pub fn Both.of(self, player: Player) -> edit T {
   match player {

@@ -1,8 +1,10 @@
 // The tales that the page comes with.
+import json { Json }
 import ./script { read_tale }
 import ./tale { Tale }
 
 pub type Book = tern_point
+Book is Json
 
 const tern_point_script: Str = embed "tales/tern_point.txt"
 

@@ -1,16 +1,35 @@
 // The page's state: who is playing, which tale, and the game so far.
+import json { Json }
+import storage
 import ./deal { all_deals }
-import ./game { Game }
+import ./game { Game, SavedGame }
 import ./map { Scene }
 import ./players { Both, Player }
 import ./shelf { Book }
 import ./story { Offer }
 
-pub var names: Both<Text> = Both { first: "", second: "" }
-pub var book = Book.tern_point
-pub var playing: Game? = none
+data Saved {
+  names: Both<Text> = Both { first: "", second: "" },
+  book: Book = :tern_point,
+  playing: SavedGame? = none,
+}
+
+Saved is Json
+
+// Each tab keeps its own game, so one tab can never move or reveal another's.
+live store = storage.slot("sitting", Saved {}, area: :session)
+
+pub var names = @store.value.names
+pub var book = @store.value.book
+pub var playing: Game? = @store.value.playing?.load()
 
 pub live words = @book.tale()
+
+task save {
+  restart on @playing
+
+  @store.set(Saved { names: @names, book: @book, playing: @playing?.saved() })
+}
 
 pub fn name_of(player: Player) -> Text { players.shown_name(@names, player) }
 

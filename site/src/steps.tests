@@ -1,4 +1,5 @@
 // Steps that the page tests share. Ada is the first player, and Ben is the second.
+import json
 import test_tabs { BrowserTab, css, open_tab, wait }
 
 pub fn sit_down() -> BrowserTab {
@@ -27,6 +28,20 @@ pub fn begin_story() -> BrowserTab {
   tab = sit_down()
   _ = draw(tab, "Ada")
   _ = draw(tab, "Ben")
+  tab
+}
+
+// The deal is fixed by way of a saved game.
+pub fn begin_with_hopes(adas: Str, bens: Str) -> BrowserTab {
+  tab = open_tab("/")
+  hopes = json.fill(`{"first": ?, "second": ?}`, adas, bens)
+  game = `{"hopes": ` + hopes + `, "has_drawn": {"first": true, "second": true}, "turns": []}`
+  tab.store(
+    :session,
+    "sitting",
+    `{"names": {"first": "Ada", "second": "Ben"}, "playing": ` + game + "}",
+  )
+  tab.reload()
   tab
 }
 

@@ -1,10 +1,12 @@
 // The turns that have been played, which both players may see. A Story knows nothing of their
 // hopes, so nothing that's drawn from it can give one away.
+import json { Json }
 import ./map { Scene, exits, opening, ring, turn_count }
 import ./players { Player }
 
 // The two options that one player hands to the other.
 pub data Offer { left: Scene, right: Scene }
+Offer is Json
 
 pub fn Offer.has(self, scene: Scene) -> Bool { scene == @left or scene == @right }
 
