@@ -2,6 +2,7 @@ import icons { Icon }
 import ./game { Game }
 import ./players { Player }
 import ./sitting { name_of }
+import ./views/ending { Guessing, Reveal }
 import ./views/home { Home }
 import ./views/secrets { Drawing, PrivateLook, ask_to_look }
 import ./views/telling { Telling }
@@ -16,9 +17,18 @@ view Play(current: Game) {
   <TopBar can_look={current.stage() is :telling | :guessing}/>
   match current.stage() {
     :drawing => <Drawing current={current}/>
-    else => <Telling told={current.story}/>
+    :telling => <Telling told={current.story}/>
+    :guessing => <Guessing told={current.story}/>
+    :revealed => <Afterward current={current}/>
   }
   <PrivateLook current={current}/>
+}
+
+view Afterward(current: Game) {
+  dealt = current.revealed_deal() else return
+  guesses = current.guesses else return
+
+  <Reveal ending={current.story.scene()} dealt={dealt} guesses={guesses}/>
 }
 
 view TopBar(can_look: Bool) {

@@ -1,5 +1,7 @@
 import test_tabs { css, open_tab, wait }
-import ./steps { begin_story, begin_with_hopes, draw, mark, offer, play, show_hope, sit_down }
+import ./steps {
+  begin_story, begin_with_hopes, draw, finish_with_hopes, mark, offer, play, show_hope, sit_down,
+}
 
 test "the opening's relationships are strung between four hands" with test_tabs {
   tab = open_tab("/")
@@ -143,4 +145,47 @@ test "a reload keeps the story and whose turn it is, but not a hope that was sho
 test "a saved game whose hopes can't both come true isn't loaded" with test_tabs {
   expect not begin_with_hopes("leaves", "kept").is_visible("Deal the hopes")
   expect begin_with_hopes("leaves", each("stays", "nonsense")).is_visible("Deal the hopes")
+}
+
+test "until the hopes are turned over, the shared screen reads the same whatever was dealt"
+    with test_tabs {
+  one = begin_with_hopes("leaves", "kept")
+  other = begin_with_hopes("farewell", "returns")
+  for (chosen, refused) in steps.wedding_story {
+    for tab in [one, other] { offer(tab, chosen, refused) }
+    expect one.screen() == other.screen()
+    for tab in [one, other] { mark(tab, chosen) }
+    expect one.screen() == other.screen()
+    for tab in [one, other] { tab.click("Let it happen") }
+    expect one.screen() == other.screen()
+  }
+
+  for tab in [one, other] { tab.click("Turn over the hopes") }
+  expect one.screen() != other.screen()
+}
+
+test "the ending reveals each hope, whether it came true, and what the other guessed"
+    with test_tabs {
+  tab = finish_with_hopes("sold", "love")
+  tab.click(css("fieldset.first button", text: "A romance"))
+  tab.click(css("fieldset.second button", text: "Ines stays"))
+  tab.click("Turn over the hopes")
+  tab.reload()
+  expect tab.texts(css(".hope-card .eyebrow")) == ["Ada hoped", "Ben hoped"]
+  expect tab.texts(css(".wish"))
+    == ["The house is sold, and they are free of it.", "Marit and Abel marry at last."]
+  expect tab.texts(css(".outcome .prose"))
+    == ["It wasn’t to be. Ben guessed “Ines stays”.", "It came true. Ada guessed it."]
+}
+
+test "the verdict says whose hopes came true" with test_tabs {
+  (adas, bens, verdict) = each(
+    ("leaves", "kept", "You held it together"),
+    ("leaves", "sold", "Only Ada’s hope came true"),
+    ("stays", "kept", "Only Ben’s hope came true"),
+    ("stays", "sold", "It slipped through all your fingers"),
+  )
+  tab = finish_with_hopes(adas, bens)
+  tab.click("Turn over the hopes")
+  expect tab.texts(css(".reveal h2")) == [verdict]
 }

@@ -3,6 +3,7 @@ import json { Json }
 import storage
 import ./deal { all_deals }
 import ./game { Game, SavedGame }
+import ./hopes { Hope }
 import ./map { Scene }
 import ./players { Both, Player }
 import ./shelf { Book }
@@ -51,3 +52,5 @@ pub fn hide() { change(current => current.hide()) }
 pub fn choose(scene: Scene) { change(current => _ = current.choose(scene)) }
 
 pub fn pass(offer: Offer) { change(current => _ = current.pass(offer)) }
+
+pub fn turn_over(guesses: Both<Hope?>) { change(current => current.turn_over(guesses)) }

@@ -59,3 +59,20 @@ pub fn play(tab: BrowserTab, chosen: Str, refused: Str) {
   mark(tab, chosen)
   tab.click("Let it happen")
 }
+
+// The events that are chosen and refused in a story that ends with Ines leaving, the house kept,
+// and a wedding.
+pub const wedding_story = [
+  ("A third letter", "A room to let"),
+  ("One candle", "Counting buckets"),
+  ("Father’s fiddle", "A cottage for two"),
+  ("A note in the lid", "Two fares"),
+  ("Asked again", "The timetable"),
+  ("Rice on the jetty", "Four winds"),
+]
+
+pub fn finish_with_hopes(adas: Str, bens: Str) -> BrowserTab {
+  tab = begin_with_hopes(adas, bens)
+  for (chosen, refused) in wedding_story { play(tab, chosen, refused) }
+  tab
+}

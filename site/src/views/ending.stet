@@ -1,0 +1,74 @@
+// The end of the story: a guess at each other's hope, and then the cards are turned over.
+import ../deal { Deal }
+import ../hopes { Hope }
+import ../map { Scene }
+import ../players { Both, Player }
+import ../sitting { name_of }
+import ../story { Story }
+import ./cradle { Cradle }
+import ./secrets { HopeCard }
+import ./tags { HopeTag, Leanings }
+
+pub view Guessing(told: Story) {
+  var guesses: Both<Hope?> = Both { first: none, second: none }
+
+  <div class="finale">
+    <Cradle words={sitting.words} path={told.path()}/>
+    <div class="last-words">
+      <p class="eyebrow">"The end"</p>
+      <h2 tabindex="-1" autofocus>{sitting.words.title_of(told.scene())}</h2>
+      <p class="prose">{sitting.words.events[told.scene()].text}</p>
+      <Leanings scene={told.scene()}/>
+    </div>
+    for player in Player.all {
+      <fieldset class={player.name}>
+        <legend>
+          <span class="who">{name_of(player)}</span>
+          ", what was {name_of(player.other())} hoping for?"
+        </legend>
+        for hope in Hope.all {
+          is_guess = @guesses.of(player) == hope
+          <button
+            class="plain"
+            aria-pressed={is_guess}
+            on.click={@guesses.of(player) = if is_guess { none } else { hope }}
+          >
+            <HopeTag hope={hope}/>
+          </button>
+        }
+      </fieldset>
+    }
+    <button class="go" on.click={sitting.turn_over(@guesses)}>"Turn over the hopes"</button>
+  </div>
+}
+
+fn verdict(ending: Scene, hopes: Both<Hope>) -> Text {
+  match Player.all.filter(player => map.grants(ending, hopes.of(player))) {
+    [] => "It slipped through all your fingers"
+    [player] => "Only {name_of(player)}’s hope came true"
+    else => "You held it together"
+  }
+}
+
+pub view Reveal(ending: Scene, dealt: Deal, guesses: Both<Hope?>) {
+  <section class="reveal">
+    <h2 tabindex="-1" autofocus>{verdict(ending, dealt.hopes)}</h2>
+    for player in Player.all {
+      hope = dealt.hopes.of(player)
+      reader = name_of(player.other())
+      <div class="outcome {player.name}">
+        <HopeCard heading="{name_of(player)} hoped" hope={hope}/>
+        <p class="prose">
+          <strong class="who">
+            if map.grants(ending, hope) { "It came true." } else { "It wasn’t to be." }
+          </strong>
+          match guesses.of(player.other()) {
+            some(guess) if guess == hope => " {reader} guessed it."
+            some(guess) => " {reader} guessed “{sitting.words.label(guess)}”."
+            none => {}
+          }
+        </p>
+      </div>
+    }
+  </section>
+}
