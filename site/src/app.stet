@@ -4,6 +4,7 @@ import ./players { Player }
 import ./sitting { name_of }
 import ./views/ending { Guessing, Reveal }
 import ./views/home { Home }
+import ./views/looking_back { LookingBack }
 import ./views/secrets { Drawing, PrivateLook, ask_to_look }
 import ./views/telling { Telling }
 
@@ -29,6 +30,7 @@ view Afterward(current: Game) {
   guesses = current.guesses else return
 
   <Reveal ending={current.story.scene()} dealt={dealt} guesses={guesses}/>
+  <LookingBack told={current.story} dealt={dealt}/>
 }
 
 view TopBar(can_look: Bool) {

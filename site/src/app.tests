@@ -189,3 +189,66 @@ test "the verdict says whose hopes came true" with test_tabs {
   tab.click("Turn over the hopes")
   expect tab.texts(css(".reveal h2")) == [verdict]
 }
+
+// The story goes through scenes 4, 10, 11, 17, 26 and 35. These answers were traced on the map by
+// hand.
+test "the review names the last open turn, the move that lost it, and the way not taken"
+    with test_tabs {
+  (adas, bens, turn, move, nearly) = each(
+    ("leaves", "sold", 6, "Ben chose “Rice on the jetty” over “Four winds”", "Four winds"),
+    (
+      "stays",
+      "kept",
+      5,
+      "Ada chose “Asked again” over “The timetable”",
+      "The timetable, The new pilot",
+    ),
+    (
+      "stays",
+      "love",
+      5,
+      "Ada offered “Rice on the jetty” and “Four winds”, and held back “The long table”",
+      "The long table",
+    ),
+    (
+      "stays",
+      "sold",
+      4,
+      "Ben offered “Asked again” and “The timetable”, and held back “Over the embers”",
+      "Over the embers, The boatyard",
+    ),
+    (
+      "returns",
+      "shared",
+      3,
+      "Ada chose “Father’s fiddle” over “A cottage for two”",
+      "A cottage for two, The blue dress, A stone from the step, The open door",
+    ),
+  )
+  tab = finish_with_hopes(adas, bens)
+  tab.click("Turn over the hopes")
+  expect tab.texts(css(".review h2")) == ["Turn {turn} was the last when both hopes were in reach"]
+  expect tab.texts(css(".ringed")) == ["{turn}"]
+  expect tab.texts(css(".cause")) == ["{move}, which could have given you both what you hoped for."]
+  expect tab.texts(css(".nearly li")).join(", ") == nearly
+}
+
+test "the review's map draws the missed step, and circles the agreement" with test_tabs {
+  tab = finish_with_hopes("leaves", "sold")
+  tab.click("Turn over the hopes")
+
+  // The fork is straight up at 175, and the agreement is a ninth of a turn on, at 208.
+  expect tab.attribute(css(".missed"), "d") == "M 0.0 -175.0 L 133.7 -159.3"
+  expect tab.attribute(css(".agreement"), "transform") == "rotate(40)"
+  expect (tab.attribute(css(".told"), "d") else "").ends_with(
+    "L 0.0 -142.0 L 0.0 -175.0 L 0.0 -208.0"
+  )
+}
+
+test "a story that grants both hopes has missed nothing" with test_tabs {
+  tab = finish_with_hopes("leaves", "kept")
+  tab.click("Turn over the hopes")
+  expect tab.is_visible("Turn 6 was the last when both hopes were in reach")
+  expect tab.has_text(css(".cause"), "no agreement was missed")
+    and tab.count(css(".nearly, .missed")) == 0
+}

@@ -66,8 +66,7 @@ pub fn nearest_miss(told: Story, dealt: Deal) -> Miss? {
   fork = scene_after(told.turns, turns_kept)
 
   // An option that a player held and turned down is nearer than one that they never received.
-  slip = told.turns[turns_kept]
-  refused = slip.received.other_than(slip.chosen)
+  refused = told.turns[turns_kept].refused()
   if leads_to(refused, dealt.agreement) {
     return Miss { turns_kept, route: [fork] + route_between(refused, dealt.agreement) }
   }

@@ -10,10 +10,6 @@ Offer is Json
 
 pub fn Offer.has(self, scene: Scene) -> Bool { scene == @left or scene == @right }
 
-pub fn Offer.other_than(self, scene: Scene) -> Scene {
-  if scene == @left { @right } else { @left }
-}
-
 pub fn Offer.follows(self, scene: Scene) -> Bool {
   claim result == (@left != @right and every option in [@left, @right] { exits(scene).has(option) })
 
@@ -21,6 +17,10 @@ pub fn Offer.follows(self, scene: Scene) -> Bool {
 }
 
 pub data Turn { player: Player, received: Offer, chosen: Scene }
+
+pub fn Turn.refused(self) -> Scene {
+  if @chosen == @received.left { @received.right } else { @received.left }
+}
 
 // The holder has an `offer` until they choose from it. They then make the next one, which passes
 // the string. The second player begins by making an offer, so that the first turn is like any

@@ -21,3 +21,6 @@ path { fill: none }
 .pin text { fill: var(--paper); font: 600 18px var(--font-sans); dominant-baseline: central }
 .pin.marked circle { fill: var(--player) }
 .pin.marked text { fill: var(--night) }
+
+.missed { stroke: var(--gold); stroke-width: 5; stroke-dasharray: 1 10 }
+.agreement, .pin.marked .halo { fill: none; stroke: var(--gold); stroke-width: 3 }

@@ -2,12 +2,12 @@
 import icons { Icon }
 import ../map { Scene }
 import ../sitting
-import ../story { Story }
+import ../story { Story, Turn }
 import ./point { Point }
 import ./tags
 
 // How far out each ring is, and how far round it's turned, in scenes, to lie between its exits.
-const ring_radii = [0.0, 44.0, 82.0, 116.0, 150.0, 184.0, 216.0]
+const ring_radii = [0.0, 40.0, 76.0, 109.0, 142.0, 175.0, 208.0]
 const ring_shifts = [0.0, 0.25, 0.5, 0.0, 0.0, 0.0, 0.0]
 const bead_radius = 238.0
 const title_radius = 270.0
@@ -92,5 +92,34 @@ pub view Pin(from: Scene, scene: Scene, letter: Str, is_marked: Bool) {
   <g class="pin" class.marked={is_marked}>
     <path d={line([from, scene])}/>
     <g transform="translate({place(scene).svg()})"><circle r="15"/><text>{letter}</text></g>
+  </g>
+}
+
+pub view MissedRoute(route: [Scene]) {
+  <path class="missed" d={line(route)}/>
+}
+
+// A loop of gold round an ending's beads.
+pub view Agreement(scene: Scene) {
+  <rect
+    class="agreement"
+    x="-63"
+    y={-bead_radius - 23.0}
+    width="126"
+    height="49"
+    rx="24"
+    transform="rotate({bearing(scene).to_fixed(0)})"
+  />
+}
+
+pub view TurnMarker(turn: Turn, number: Int, is_ringed: Bool) {
+  <g
+    class="pin marked {turn.player.name}"
+    class.ringed={is_ringed}
+    transform="translate({place(turn.chosen).svg()})"
+  >
+    if is_ringed { <circle class="halo" r="20"/> }
+    <circle r="12"/>
+    <text>"{number}"</text>
   </g>
 }

@@ -1,0 +1,72 @@
+// The review: when both hopes were last in reach, and the story that was nearly told.
+import ../deal { Deal }
+import ../review { Miss, last_open_turn, nearest_miss }
+import ../sitting { name_of }
+import ../story { Story }
+import ./story_map { Agreement, MissedRoute, StoryMap, TurnMarker }
+import ./tags { Leanings }
+
+pub view LookingBack(told: Story, dealt: Deal) {
+  last_turn = last_open_turn(told, dealt)
+  missed = nearest_miss(told, dealt)
+
+  <section class="review">
+    <figure>
+      <StoryMap told={told} lit={[told.scene(), dealt.agreement]}>
+        if missed is some(miss) { <MissedRoute route={miss.route}/> }
+        <Agreement scene={dealt.agreement}/>
+        for i, turn in told.turns key i {
+          <TurnMarker turn={turn} number={i + 1} is_ringed={i + 1 == last_turn}/>
+        }
+      </StoryMap>
+      <figcaption class="aside">
+        "Your story is the red string. Gold marks turn {last_turn}, and the "
+        if missed is none {
+          "ending that you both wanted."
+        } else {
+          "way to the ending that you both wanted."
+        }
+      </figcaption>
+    </figure>
+    <div class="account">
+      <h2>"Turn {last_turn} was the last when both hopes were in reach"</h2>
+      if missed is some(miss) {
+        <p class="prose cause">{slip(told, miss)}</p>
+        <NearlyTold miss={miss} dealt={dealt}/>
+      } else {
+        <p class="prose cause">
+          "That was the final turn, so you never once let go. Of the nine endings, only "
+          "“{sitting.words.title_of(dealt.agreement)}” grants both hopes, and no agreement was missed."
+        </p>
+      }
+    </div>
+  </section>
+}
+
+// The move that put the agreement out of reach.
+fn slip(told: Story, miss: Miss) -> Text {
+  turn = told.turns[miss.turns_kept]
+  chosen = sitting.words.title_of(turn.chosen)
+  refused = sitting.words.title_of(turn.refused())
+  move = if miss.was_offered(told) {
+    "{name_of(turn.player)} chose “{chosen}” over “{refused}”"
+  } else {
+    withheld = sitting.words.title_of(miss.turning())
+    "{name_of(turn.player.other())} offered “{chosen}” and “{refused}”, and held back “{withheld}”"
+  }
+
+  "{move}, which could have given you both what you hoped for."
+}
+
+view NearlyTold(miss: Miss, dealt: Deal) {
+  <div class="nearly">
+    <p class="eyebrow">"The nearest missed agreement"</p>
+    <ol start={miss.turns_kept + 1}>
+      for scene in miss.route[1..] {
+        <li>{sitting.words.title_of(scene)}</li>
+      }
+    </ol>
+    <p class="prose">{sitting.words.events[dealt.agreement].text}</p>
+    <Leanings scene={dealt.agreement}/>
+  </div>
+}
