@@ -1,12 +1,12 @@
-import icons { Icon }
 import ./game { Game }
-import ./players { Player }
-import ./sitting { name_of }
+import ./sitting
 import ./views/ending { Guessing, Reveal }
 import ./views/home { Home }
+import ./views/journal { Journal }
 import ./views/looking_back { LookingBack }
-import ./views/secrets { Drawing, PrivateLook, ask_to_look }
+import ./views/secrets { Drawing, PrivateLook }
 import ./views/telling { Telling }
+import ./views/top_bar { TopBar }
 
 view Page() {
   <main class="page dark">
@@ -15,7 +15,7 @@ view Page() {
 }
 
 view Play(current: Game) {
-  <TopBar can_look={current.stage() is :telling | :guessing}/>
+  <TopBar stage={current.stage()} told={current.story}/>
   match current.stage() {
     :drawing => <Drawing current={current}/>
     :telling => <Telling told={current.story}/>
@@ -31,17 +31,5 @@ view Afterward(current: Game) {
 
   <Reveal ending={current.story.scene()} dealt={dealt} guesses={guesses}/>
   <LookingBack told={current.story} dealt={dealt}/>
-}
-
-view TopBar(can_look: Bool) {
-  <header>
-    <h1>"Your Turn to Hold It"</h1>
-    if can_look {
-      for player in Player.all {
-        <button class="ghost who {player.name}" on.click={ask_to_look(player)}>
-          <Icon name={icons.eye}/>"{name_of(player)}’s hope"
-        </button>
-      }
-    }
-  </header>
+  <Journal told={current.story}/>
 }

@@ -252,3 +252,30 @@ test "a story that grants both hopes has missed nothing" with test_tabs {
   expect tab.has_text(css(".cause"), "no agreement was missed")
     and tab.count(css(".nearly, .missed")) == 0
 }
+
+test "the story so far says what each player chose, turned down and held back" with test_tabs {
+  tab = begin_story()
+  play(tab, "A third letter", "A room to let")
+  play(tab, "One candle", "Counting buckets")
+  tab.click("Story so far")
+  expect tab.texts(css(".journal h3")) == ["1. The letters", "2. The storm"]
+  expect tab.texts(css(".clue")) == [
+    "Ben held back A man with a tape measure",
+    "Ben held back An open return",
+    "Ada turned down A room to let",
+    "Ada chose A third letter",
+    "Ada held back Ines takes the wheel",
+    "Ada held back School on the stairs",
+    "Ben turned down Counting buckets",
+    "Ben chose One candle",
+  ]
+}
+
+test "reading the rules halfway through an offer doesn't lose it" with test_tabs {
+  tab = begin_story()
+  mark(tab, "A room to let")
+  tab.click("How to play")
+  expect tab.is_visible("Read each other")
+  tab.click("Close")
+  expect tab.texts(css("[aria-pressed=true] .title")) == ["A room to let"]
+}

@@ -59,6 +59,11 @@ pub fn Story.path(self) -> List<Scene> {
   List.filled_by(@turns.size + 1, played => scene_after(@turns, played))
 }
 
+// The events that were left out of the offer for the turn at this index.
+pub fn Story.withheld_from(self, index: Int) -> List<Scene> {
+  exits(scene_after(@turns, index)).filter(scene => not @turns[index].received.has(scene))
+}
+
 // The first half of a turn. Returns false, and changes nothing, if the scene wasn't offered.
 pub fn Story.choose(edit self, scene: Scene) -> Bool {
   claim result == (old @offer is some(offer) and offer.has(scene))

@@ -1,0 +1,51 @@
+import icons { Icon }
+import widgets/dialog
+import ../game { Stage }
+import ../players { Player }
+import ../sitting { name_of }
+import ../story { Story }
+import ./home { Rules }
+import ./journal { Journal }
+import ./secrets { ask_to_look }
+
+table Panel | title: Str {
+  journal   | "Story so far"
+  rules     | "How to play"
+}
+
+pub view TopBar(stage: Stage, told: Story) {
+  var open: Panel? = none
+
+  <header>
+    <h1>"Your Turn to Hold It"</h1>
+    if stage is :telling | :guessing {
+      <div class="hopes">
+        for player in Player.all {
+          <button class="ghost who {player.name}" on.click={ask_to_look(player)}>
+            <Icon name={icons.eye}/>"{name_of(player)}’s hope"
+          </button>
+        }
+      </div>
+      <Tool label={Panel.journal.title} icon={icons.book_open} on.press={@open = :journal}/>
+    }
+    <Tool label={Panel.rules.title} icon={icons.circle_question_mark} on.press={@open = :rules}/>
+  </header>
+  if @open is some(panel) {
+    <dialog.Dialog class="panel" aria-label={panel.title} on.close={@open = none}>
+      <button class="ghost icon close" aria-label="Close" on.click={@open = none}>
+        <Icon name={icons.x}/>
+      </button>
+      match panel {
+        :journal => <Journal told={told}/>
+        :rules => <Rules/>
+      }
+    </dialog.Dialog>
+  }
+}
+
+// On a phone, only the icon shows.
+view Tool(label: Str, icon: icons.Drawing, on.press) {
+  <button class="ghost" aria-label={label} on.click={on.press()}>
+    <Icon name={icon}/><span class="wide-only">{label}</span>
+  </button>
+}
