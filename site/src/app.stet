@@ -31,5 +31,9 @@ view Afterward(current: Game) {
 
   <Reveal ending={current.story.scene()} dealt={dealt} guesses={guesses}/>
   <LookingBack told={current.story} dealt={dealt}/>
+  <div class="again">
+    <button class="go" on.click={sitting.play_again()}>"Swap seats and deal again"</button>
+    <button class="ghost" on.click={sitting.leave()}>"Back to the tales"</button>
+  </div>
   <Journal told={current.story}/>
 }

@@ -279,3 +279,30 @@ test "reading the rules halfway through an offer doesn't lose it" with test_tabs
   tab.click("Close")
   expect tab.texts(css("[aria-pressed=true] .title")) == ["A room to let"]
 }
+
+test "dropping a story asks first, and keeps the names" with test_tabs {
+  tab = begin_story()
+  tab.click("New story")
+  tab.click("Keep playing")
+  expect tab.is_visible("Ben, pick two to offer Ada")
+  tab.click("New story")
+  tab.click("Drop it")
+  tab.reload()
+  expect tab.value("First player") == "Ada"
+}
+
+test "dealing again starts afresh, with the seats swapped" with test_tabs {
+  tab = finish_with_hopes("leaves", "kept")
+  tab.click("Turn over the hopes")
+  tab.click("Swap seats and deal again")
+  expect tab.count(css(".wish")) == 0
+  _ = draw(tab, "Ada")
+  _ = draw(tab, "Ben")
+  expect tab.is_visible("Ada, pick two to offer Ben") and tab.is_visible("To begin")
+}
+
+test "no run of clicks and reloads breaks the page" with test_tabs {
+  set_time_limit(120s)
+  tab = if each(true, false) { begin_story() } else { finish_with_hopes("stays", "sold") }
+  tab.run_random_steps(80)
+}

@@ -41,6 +41,14 @@ pub fn deal_hopes() {
   @playing = Game(deals[Random.below(deals.size)])
 }
 
+// The players change seats, so that the other one has the last word.
+pub fn play_again() {
+  @names = Both { first: name_of(:second), second: name_of(:first) }
+  deal_hopes()
+}
+
+pub fn leave() { @playing = none }
+
 fn change(make: fn(edit Game)) {
   if edit @playing is some(current) { make(edit current) }
 }

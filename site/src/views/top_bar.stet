@@ -16,6 +16,21 @@ table Panel | title: Str {
 pub view TopBar(stage: Stage, told: Story) {
   var open: Panel? = none
 
+  action leave() {
+    skip if running
+
+    if stage == :revealed
+        or await dialog.confirm(
+          "Drop the string?",
+          detail: "This story and its hopes will be lost.",
+          accept: "Drop it",
+          decline: "Keep playing",
+          is_destructive: true,
+        ) {
+      sitting.leave()
+    }
+  }
+
   <header>
     <h1>"Your Turn to Hold It"</h1>
     if stage is :telling | :guessing {
@@ -29,7 +44,9 @@ pub view TopBar(stage: Stage, told: Story) {
       <Tool label={Panel.journal.title} icon={icons.book_open} on.press={@open = :journal}/>
     }
     <Tool label={Panel.rules.title} icon={icons.circle_question_mark} on.press={@open = :rules}/>
+    <Tool label="New story" icon={icons.rotate_ccw} on.press={leave()}/>
   </header>
+  <dialog.ConfirmDialog/>
   if @open is some(panel) {
     <dialog.Dialog class="panel" aria-label={panel.title} on.close={@open = none}>
       <button class="ghost icon close" aria-label="Close" on.click={@open = none}>
