@@ -9,7 +9,7 @@ import ./views/telling { Telling }
 import ./views/top_bar { TopBar }
 
 view Page() {
-  <main class="page dark">
+  <main class="page dark {sitting.book.name}">
     if sitting.playing is some(current) { <Play current={current}/> } else { <Home/> }
   </main>
 }

@@ -306,3 +306,14 @@ test "no run of clicks and reloads breaks the page" with test_tabs {
   tab = if each(true, false) { begin_story() } else { finish_with_hopes("stays", "sold") }
   tab.run_random_steps(80)
 }
+
+test "the tale that's picked is the one that's told, even after a reload" with test_tabs {
+  tab = open_tab("/")
+  tab.click(css("cite", text: "The Circus Varga"))
+  tab.click("Deal the hopes")
+  tab.reload()
+  _ = draw(tab, "Player 1")
+  _ = draw(tab, "Player 2")
+  play(tab, "The whip-round", "The thirteenth knife")
+  expect tab.texts(css(".latest h2")) == ["The whip-round"]
+}

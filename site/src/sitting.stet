@@ -36,6 +36,8 @@ pub fn name_of(player: Player) -> Text { players.shown_name(@names, player) }
 
 pub fn rename(player: Player, name: Str) { @names.of(player) = name }
 
+pub fn open_book(chosen: Book) { @book = chosen }
+
 pub fn deal_hopes() {
   deals = all_deals()
   @playing = Game(deals[Random.below(deals.size)])

@@ -12,6 +12,10 @@
 .hand-1 { --skin: #d9a479; --sleeve: #5c8d76 }
 .hand-2 { --skin: #e4b69a; --sleeve: #a8556a }
 .hand-3 { --skin: #b47f5a; --sleeve: #5578b0 }
+:global(.circus) .hand-0 { --skin: #a06c48; --sleeve: #ee9fb4 }
+:global(.circus) .hand-1 { --skin: #e2b48c; --sleeve: #c4423b }
+:global(.circus) .hand-2 { --skin: #d3a074; --sleeve: #7d5bb0 }
+:global(.circus) .hand-3 { --skin: #f0c4a8; --sleeve: #3f9294 }
 .skin { fill: var(--skin); stroke: var(--night); stroke-width: 2.5 }
 .sleeve { fill: var(--sleeve); stroke: var(--night); stroke-width: 2.5 }
 .lines { fill: none; stroke: #3a1e1450; stroke-width: 1.8 }

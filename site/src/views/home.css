@@ -8,7 +8,22 @@
 
 form { display: grid; gap: 1rem }
 h1 { font-size: clamp(2.3rem, 4.6vw, 3.8rem); line-height: 1 }
-.names { display: grid; grid-template-columns: 1fr 1fr; gap: 1rem }
+
+.shelf button {
+  display: grid;
+  gap: 0.3rem;
+  align-content: start;
+  padding: 0.8rem 1rem;
+  border: 2px solid var(--seam);
+  border-radius: 0.8rem;
+  text-align: start;
+  white-space: normal;
+}
+
+.shelf [aria-pressed="true"] { border-color: var(--string); background: var(--cloth) }
+.shelf cite { font: italic 1.2rem / 1.2 var(--serif) }
+
+.shelf, .names { display: grid; grid-template-columns: 1fr 1fr; gap: 1rem }
 .names input { min-width: 0; background: var(--cloth) }
 .go { justify-self: start }
 

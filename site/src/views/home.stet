@@ -1,6 +1,7 @@
 // The first screen, where two friends sit down.
 import ../map
 import ../players { Player }
+import ../shelf { Book }
 import ../sitting
 import ./cradle { Cradle }
 
@@ -13,6 +14,19 @@ pub view Home() {
         "Pass a story back and forth like a loop of string. You each have a secret hope for how it "
         "ends, and you may not say what it is."
       </p>
+      <div class="shelf" role="group" aria-label="Tale">
+        for book in Book.all {
+          <button
+            type="button"
+            class="plain"
+            aria-pressed={book == sitting.book}
+            on.click={sitting.open_book(book)}
+          >
+            <cite>{book.tale().title}</cite>
+            <span class="aside">{book.tale().blurb}</span>
+          </button>
+        }
+      </div>
       <div class="names">
         for player in Player.all {
           <label class={player.name}>
