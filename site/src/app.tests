@@ -317,3 +317,24 @@ test "the tale that's picked is the one that's told, even after a reload" with t
   play(tab, "The whip-round", "The thirteenth knife")
   expect tab.texts(css(".latest h2")) == ["The whip-round"]
 }
+
+test "every screen fits a small phone, and each new prompt is scrolled into view" with test_tabs {
+  set_time_limit(120s)
+  tab = begin_with_hopes("stays", "sold")
+  tab.resize(360, 640)
+  for (chosen, refused) in steps.wedding_story {
+    expect not tab.overflows_horizontally(css("html"))
+    play(tab, chosen, refused)
+    expect 0.0 <= tab.bounding_box(css("h2:focus")).y < 640.0
+  }
+
+  for button in [
+    "Turn over the hopes",
+    "Back to the tales",
+    "Deal the hopes",
+    "Ada, draw your hope",
+  ] {
+    expect not tab.overflows_horizontally(css("html"))
+    tab.click(button)
+  }
+}

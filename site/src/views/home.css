@@ -3,7 +3,7 @@
   grid-template-columns: repeat(auto-fit, minmax(min(24rem, 100%), 1fr));
   gap: 2rem 3.5rem;
   align-items: center;
-  margin: 1.2rem 0 2.2rem;
+  margin: 6vh 0 7vh;
 }
 
 form { display: grid; gap: 1rem }

@@ -15,3 +15,19 @@ dd { display: flex; flex-wrap: wrap; gap: 0.3rem; margin: 0 }
 .prompt cite { color: var(--paper) }
 .go { grid-area: go }
 .options { display: grid; grid-area: options; grid-auto-columns: 1fr; grid-auto-flow: column; gap: 1rem }
+
+@media (width < 66rem) {
+  .telling { grid-template-columns: 1.24fr 1fr }
+  .latest { grid-area: 2 / 1 / auto / -1 }
+  .questions { display: grid; grid-template-columns: auto 1fr; gap: 0.3rem 1rem; padding-top: 0.7rem }
+  .options:has(> :global(:nth-child(4))) { grid-auto-flow: row; grid-template-columns: 1fr 1fr }
+}
+
+/* On a phone the map comes after the cards, and the button stays within reach of a thumb. */
+@media (width < 42rem) {
+  .telling, .move { display: flex; flex-direction: column; align-items: stretch }
+  .questions { display: block }
+  .telling > :global(.map) { order: 1 }
+  .move .options { display: flex; flex-direction: column }
+  .go:enabled { position: sticky; bottom: 0.8rem; box-shadow: 0 0 0 4px var(--night) }
+}
