@@ -227,7 +227,8 @@ test "the review names the last open turn, the move that lost it, and the way no
   )
   tab = finish_with_hopes(adas, bens)
   tab.click("Turn over the hopes")
-  expect tab.texts(css(".review h2")) == ["Turn {turn} was the last when both hopes were in reach"]
+  expect tab.texts(css(".review h2"))
+    == ["Turn {turn} was the last when both hopes could still come true"]
   expect tab.texts(css(".ringed")) == ["{turn}"]
   expect tab.texts(css(".cause")) == ["{move}, which could have given you both what you hoped for."]
   expect tab.texts(css(".nearly li")).join(", ") == nearly
@@ -248,7 +249,7 @@ test "the review's map draws the missed step, and circles the agreement" with te
 test "a story that grants both hopes has missed nothing" with test_tabs {
   tab = finish_with_hopes("leaves", "kept")
   tab.click("Turn over the hopes")
-  expect tab.is_visible("Turn 6 was the last when both hopes were in reach")
+  expect tab.is_visible("Turn 6 was the last when both hopes could still come true")
   expect tab.has_text(css(".cause"), "no agreement was missed")
     and tab.count(css(".nearly, .missed")) == 0
 }

@@ -90,7 +90,8 @@ With nothing to do, the company takes to voting on things. Pia is elected to the
 of ten years.
 
 event: One dry wagon | leaves love | Zelda + Bruno, Pia - Otto
-Zelda and Bruno have to share it. Pia, learning French verbs on the step, hears somebody giggle.
+Zelda and Bruno have to share the last dry wagon. Pia, learning French verbs on the step, hears
+somebody giggle.
 
 chapter: The fall
 In July, before the only full house of the year, a guy rope parts with Pia on the wire.
@@ -100,8 +101,8 @@ Zelda and Bruno catch her between them, and forget to let go of each other. Who 
 Paris?
 
 event: Whose knot it was | kept farewell | Zelda - Bruno, Otto - Bruno
-It was Otto’s. Bruno tells the police that it was his own, so that a Varga can keep the license.
-Zelda believes him.
+The knot was Otto’s. Bruno tells the police that it was his own, so that a Varga can keep the
+license. Zelda believes him.
 
 event: The front page | leaves friendship | Zelda + Bruno, Pia - Otto
 She turns the fall into a somersault, and is famous by breakfast. Zelda and Bruno share the

@@ -120,27 +120,28 @@ chapter: The thaw
 In March they clear the attic, and find Father’s sea chest under the eaves.
 
 event: A note in the lid | kept love | Marit + Abel, Tomas + Abel
-“Hang on to the house,” it says, “and for pity’s sake put that ferryman out of his misery.”
+“Hang on to the house,” says a note in the lid, “and for pity’s sake put that ferryman out of his
+misery.”
 
 event: Two fares | leaves farewell | Ines - Marit, Marit - Abel
 The chest is full of charts. Ines and Abel pore over them all night, and each privately prices a
 ticket.
 
 event: The sextant | leaves kept | Ines + Tomas, Tomas + Marit
-It would pay for a roof or for a schooling. Tomas haggles for two days and gets nearly enough for
-both.
+His sextant would pay for a roof or for a schooling. Tomas haggles for two days and gets nearly
+enough for both.
 
 event: A bag of apple pips | returns kept | Ines + Tomas, Ines + Marit
-They will take seven years to fruit. Tomas plants them by the door, and Ines claims the first
-apple.
+Tomas finds a bag of pips, and plants them by the door. Ines claims the first apple, seven years
+from now.
 
 event: Three hundred novels | shared friendship | Marit + Abel, Ines - Tomas
 Father, it turns out, read romances. Marit and Abel start a lending library in the hall, and
 bicker about the shelving.
 
 event: The cribbage board | returns friendship | Marit + Abel, Ines + Abel
-Father took it round the world and brought it home again. Ines reads his log while Marit and Abel
-play.
+Father took his cribbage board round the world and brought it home again. Ines reads his log while
+Marit and Abel play.
 
 event: The other debts | returns sold | Tomas - Marit, Ines + Tomas
 Under the oilskins are bills that nobody knew of. “It isn’t the walls I’d come home for,” Ines

@@ -29,7 +29,7 @@ pub view LookingBack(told: Story, dealt: Deal) {
       </figcaption>
     </figure>
     <div class="account">
-      <h2>"Turn {last_turn} was the last when both hopes were in reach"</h2>
+      <h2>"Turn {last_turn} was the last when both hopes could still come true"</h2>
       if missed is some(miss) {
         <p class="prose cause">{slip(told, miss)}</p>
         <NearlyTold miss={miss} dealt={dealt}/>
