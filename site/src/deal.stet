@@ -27,6 +27,23 @@ pub fn all_deals() -> List<Deal> {
   Hope.all.flat_map(first => Hope.all.filter_map(second => Deal.for_hopes(Both { first, second })))
 }
 
-expect all_deals().size == 54
+// If one event just before the end leans toward both hopes, two players who ignore each other will
+// usually meet there anyway. Those deals are left out of the deck.
+pub fn deck() -> List<Deal> {
+  last_leanings = map.scenes_in(map.turn_count - 1).map(map.leanings)
+  all_deals().filter(dealt => {
+    not last_leanings.any(both => both.has(dealt.hopes.first) and both.has(dealt.hopes.second))
+  })
+}
+
+test "your own hope never tells you which of its three endings is the agreement" {
+  hope = Hope.all[each(0..9)]
+  player = each(players.Player.first, players.Player.second)
+  expect Set.of(
+    deck().filter(dealt => dealt.hopes.of(player) == hope).map(dealt => dealt.agreement)
+  ).size == 3
+}
+
+expect all_deals().size == 54 and deck().size == 36
 expect Deal.for_hopes(Both { first: :leaves, second: :kept })?.agreement == 35
 expect Deal.for_hopes(Both { first: :leaves, second: :stays }) is none

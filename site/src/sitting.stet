@@ -1,7 +1,7 @@
 // The page's state: who is playing, which tale, and the game so far.
 import json { Json }
 import storage
-import ./deal { all_deals }
+import ./deal { deck }
 import ./game { Game, SavedGame }
 import ./hopes { Hope }
 import ./map { Scene }
@@ -39,7 +39,7 @@ pub fn rename(player: Player, name: Str) { @names.of(player) = name }
 pub fn open_book(chosen: Book) { @book = chosen }
 
 pub fn deal_hopes() {
-  deals = all_deals()
+  deals = deck()
   @playing = Game(deals[Random.below(deals.size)])
 }
 

@@ -54,6 +54,11 @@ pub fn Story.scene(self) -> Scene { scene_after(@turns, @turns.size) }
 
 pub fn Story.is_over(self) -> Bool { @turns.size == turn_count }
 
+// What the holder has in front of them, to choose from or to offer.
+pub fn Story.options(self) -> List<Scene> {
+  if @offer is some(offer) { [offer.left, offer.right] } else { exits(@scene()) }
+}
+
 // The opening, and then each event that has happened.
 pub fn Story.path(self) -> List<Scene> {
   List.filled_by(@turns.size + 1, played => scene_after(@turns, played))

@@ -17,11 +17,7 @@ pub view Telling(told: Story) {
 
   live is_choosing = told.offer is not none
   live needed = if @is_choosing { 1 } else { 2 }
-  live options: List<Scene> = if told.offer is some(offer) {
-    [offer.left, offer.right]
-  } else {
-    map.exits(told.scene())
-  }
+  live options = told.options()
 
   // Marking one card too many lets go of the earliest.
   fn toggle(scene: Scene) {
