@@ -18,7 +18,7 @@ pub type Game {
   // What each player took the other's hope to be. This is none until the hopes are revealed.
   pub readonly guesses: Both<Hope?>? = none,
 }
-  claim if @guesses is not none { @story.turns.size == 6 }
+  claim if @guesses is not none { @story.is_over() }
 
 pub fn Game.new(dealt: Deal) -> Game {
   claim result.looking is none and result.revealed_deal() is none
@@ -52,14 +52,14 @@ pub fn Game.revealed_deal(self) -> Deal? {
 
 // Only one player can look at a time.
 pub fn Game.look(edit self, player: Player) {
-  claim @looking == (old @looking else player)
+  claim @looking == (old @looking else player) and @dealt == old @dealt
 
   if @looking is not none { return }
   @looking = player
 }
 
 pub fn Game.hide(edit self) {
-  claim @looking is none
+  claim @looking is none and @dealt == old @dealt
 
   if @looking.take() is some(player) { @has_drawn.of(player) = true }
 }
@@ -68,6 +68,7 @@ fn Game.can_move(self) -> Bool { @stage() == :telling and @looking is none }
 
 pub fn Game.choose(edit self, scene: Scene) -> Bool {
   claim if result { @private_hope() is none }
+  claim @dealt == old @dealt and @looking == old @looking
 
   @can_move() and @story.choose(scene)
 }
@@ -75,11 +76,15 @@ pub fn Game.choose(edit self, scene: Scene) -> Bool {
 // The string is never handed over while a hope is showing.
 pub fn Game.pass(edit self, offer: Offer) -> Bool {
   claim if result { @private_hope() is none }
+  claim @dealt == old @dealt and @looking == old @looking
 
   @can_move() and @story.pass(offer)
 }
 
 pub fn Game.turn_over(edit self, guesses: Both<Hope?>) {
+  claim @dealt == old @dealt and @story == old @story
+  claim (@revealed_deal() is not none) == @story.is_over()
+
   if @stage() == :guessing { @guesses = guesses }
 }
 

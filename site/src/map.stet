@@ -165,6 +165,7 @@ pub proof fn routes_are_found(scenes: [Scene], at: Int) {
 pub fn route_between(from: Scene, to: Scene) -> List<Scene> {
   proved require leads_to(from, to)
   claim result.first() == from and result.last() == to and is_route(result)
+  claim every scene in result { leads_to(scene, to) }
 
   var route: List<Scene> = [from], here = from
   while here != to {

@@ -26,6 +26,7 @@ proof fn starts_open(dealt: Deal) {
 // The last turn when both hopes were still reachable, counting from 1.
 pub fn last_open_turn(told: Story, dealt: Deal) -> Int {
   require told.is_over()
+  claim never panics except ["deep recursion"]
   claim 1 <= result <= told.turns.size and is_open(told.turns[result - 1], dealt)
   claim every later in result..told.turns.size { not is_open(told.turns[later], dealt) }
 
@@ -45,6 +46,7 @@ pub data Miss { turns_kept: Int, route: List<Scene> }
 // This is none if the story ended in the agreement.
 pub fn nearest_miss(told: Story, dealt: Deal) -> Miss? {
   require told.is_over()
+  claim never panics except ["deep recursion"]
   claim (result is none) == grants_both(told.scene(), dealt.hopes)
   claim if result is some(miss) {
     is_route(miss.route)
@@ -57,6 +59,12 @@ pub fn nearest_miss(told: Story, dealt: Deal) -> Miss? {
     every later in miss.turns_kept..told.turns.size {
       not leads_to(told.turns[later].chosen, dealt.agreement)
     }
+  }
+
+  claim if result is some(miss) {
+    1 <= miss.turns_kept < told.turns.size
+      and miss.route.size >= 2
+      and miss.was_offered(told) == leads_to(told.turns[miss.turns_kept].refused(), dealt.agreement)
   }
 
   if told.scene() == dealt.agreement { return none }
@@ -80,4 +88,20 @@ pub fn Miss.turning(self) -> Scene { @route[1] }
 // Whether that event was offered and turned down, rather than never offered.
 pub fn Miss.was_offered(self, told: Story) -> Bool {
   told.turns[@turns_kept].received.has(@turning())
+}
+
+// The move that the review points to was made in the turn that it names: either that turn's choice,
+// or its offer.
+pub proof fn the_slip_is_in_the_last_open_turn(told: Story, dealt: Deal) {
+  require told.is_over()
+  claim last_open_turn(told, dealt) == match nearest_miss(told, dealt) {
+    some(miss) => if miss.was_offered(told) { miss.turns_kept + 1 } else { miss.turns_kept }
+    none => told.turns.size
+  }
+
+  miss = nearest_miss(told, dealt) else return
+  map.routes_are_found(miss.route, 0)
+  fork = scene_after(told.turns, last_open_turn(told, dealt) - 1)
+  map.exits_lead_outward(fork)
+  prove leads_to(fork, dealt.agreement)
 }
