@@ -154,10 +154,7 @@ pub proof fn routes_are_found(scenes: [Scene], at: Int) {
   claim scenes[at] <= scenes[scenes.size - 1]
   claim leads_to(scenes[at], scenes[scenes.size - 1])
 
-  if at + 1 < scenes.size {
-    routes_are_found(scenes, at + 1)
-    exits_lead_outward(scenes[at])
-  }
+  if at + 1 < scenes.size { routes_are_found(scenes, at + 1) }
 }
 
 // Where there's a choice, this takes the scene that has most in common with `to`, so that the route

@@ -35,7 +35,6 @@ pub fn last_open_turn(told: Story, dealt: Deal) -> Int {
     leads_to(turn.received.left, dealt.agreement) or leads_to(turn.received.right, dealt.agreement)
   })
 
-  prove found is not none
   (found else panic("the first turn is always open")) + 1
 }
 

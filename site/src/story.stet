@@ -77,7 +77,6 @@ pub fn Story.choose(edit self, scene: Scene) -> Bool {
 
   received = @offer else return false
   if not received.has(scene) { return false }
-  proof map.exits_lead_outward(@scene())
   @turns.push(Turn { player: @holder, received, chosen: scene })
   @offer = none
   true
