@@ -249,7 +249,7 @@ test "the review's map draws the missed step, and circles the agreement" with te
 test "a story that grants both hopes has missed nothing" with test_tabs {
   tab = finish_with_hopes("leaves", "kept")
   tab.click("Turn over the hopes")
-  expect tab.is_visible("Turn 6 was the last when both hopes could still come true")
+  expect tab.is_visible("Both hopes stayed in reach right up to turn 6")
   expect tab.has_text(css(".cause"), "no agreement was missed")
     and tab.count(css(".nearly, .missed")) == 0
 }

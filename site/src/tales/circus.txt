@@ -45,7 +45,7 @@ Zelda and Bruno break up the act at last.
 event: The ninetieth season | | Pia + Otto, Zelda - Bruno
 The tent is more patch than canvas. Pia, who was left in the ticket booth as a baby, has outgrown
 its wire. Otto Varga counts the takings twice. His parents have not spoken in nine years, though
-every night she throws twelve knives at him.
+every night Zelda throws twelve knives at Bruno.
 
 chapter: Opening night
 Thirty-one people come. One of them is a lady from the Hippodrome in Paris, with a checkbook.

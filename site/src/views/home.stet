@@ -54,8 +54,8 @@ pub view Rules() {
   <ol class="rules">
     <li>
       <h2>"Draw a hope"</h2>
-      "Of the nine endings, three grant your hope. Just one of those grants your friend’s too. "
-      "Talk all you like, but never name your hope."
+      "Nine endings ring the story’s map, and three grant your hope. Just one of those grants your "
+      "friend’s too. Talk all you like, but never name your hope."
     </li>
     <li>
       <h2>"Choose, then offer"</h2>

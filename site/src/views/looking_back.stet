@@ -3,6 +3,7 @@ import ../deal { Deal }
 import ../review { Miss, last_open_turn, nearest_miss }
 import ../sitting { name_of }
 import ../story { Story }
+import ./cradle { Cradle }
 import ./story_map { Agreement, MissedRoute, StoryMap, TurnMarker }
 import ./tags { Leanings }
 
@@ -29,15 +30,17 @@ pub view LookingBack(told: Story, dealt: Deal) {
       </figcaption>
     </figure>
     <div class="account">
-      <h2>"Turn {last_turn} was the last when both hopes could still come true"</h2>
       if missed is some(miss) {
+        <h2>"Turn {last_turn} was the last when both hopes could still come true"</h2>
         <p class="prose cause">{slip(told, miss)}</p>
         <NearlyTold miss={miss} dealt={dealt}/>
       } else {
+        <h2>"Both hopes stayed in reach right up to turn {last_turn}"</h2>
         <p class="prose cause">
-          "That was the final turn, so you never once let go. Of the nine endings, only "
+          "You never once let go. Of the nine endings, only "
           "“{sitting.words.title_of(dealt.agreement)}” grants both hopes, and no agreement was missed."
         </p>
+        <Cradle words={sitting.words} path={told.path()}/>
       }
     </div>
   </section>

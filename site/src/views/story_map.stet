@@ -64,6 +64,7 @@ view Ending(scene: Scene, is_bright: Bool) {
     for i, hope in map.leanings(scene) key hope {
       at = polar(bead_radius, bearing(scene) + F64(i - 1) * 9.4)
       <g class="bead {hope.question.name}" transform="translate({at.svg()})">
+        <title>{sitting.words.label(hope)}</title>
         <circle r="18.5"/>
         <Icon name={tags.icon(hope)} x="-12" y="-12"/>
       </g>
@@ -118,7 +119,7 @@ pub view TurnMarker(turn: Turn, number: Int, is_ringed: Bool) {
     class.ringed={is_ringed}
     transform="translate({place(turn.chosen).svg()})"
   >
-    if is_ringed { <circle class="halo" r="20"/> }
+    if is_ringed { <circle class="halo" r="17"/> }
     <circle r="12"/>
     <text>"{number}"</text>
   </g>
