@@ -339,3 +339,30 @@ test "every screen fits a small phone, and each new prompt is scrolled into view
     tab.click(button)
   }
 }
+
+test "each hand has its character's name, in the corner where their string ends" with test_tabs {
+  tab = open_tab("/")
+  expect tab.texts(css(".name[x^='-'][y^='-']")) == ["Ines the sister"]
+  expect tab.texts(css(".name"))
+    == ["Ines the sister", "Tomas the brother", "Marit their mother", "Abel the ferryman"]
+}
+
+test "a hope's card lists the three endings that grant it" with test_tabs {
+  tab = begin_with_hopes("leaves", "kept")
+  tab.click("Ben’s hope")
+  show_hope(tab, "Ben")
+  expect tab.texts(css(".wish")) == ["The house stays in the family."]
+  expect tab.texts(css(".granting cite"))
+    == ["Rice on the jetty", "The new pilot", "The first apple"]
+}
+
+test "the last screen tells the real ending and the missed one, each with its own beads"
+    with test_tabs {
+  tab = finish_with_hopes("returns", "shared")
+  tab.click("Turn over the hopes")
+  expect tab.has_text(css(".nearly .prose"), "They have kept her a peg.")
+  expect tab.has_text(css(".journal section:last-child .prose"), "The roof has not leaked since.")
+  for hope in ["leaves", "kept", "love", "returns", "shared", "farewell"] {
+    expect tab.count(css(".ending.bright .bead.{hope}")) == 1
+  }
+}

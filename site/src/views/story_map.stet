@@ -63,7 +63,7 @@ view Ending(scene: Scene, is_bright: Bool) {
   <g class="ending" class.bright={is_bright}>
     for i, hope in map.leanings(scene) key hope {
       at = polar(bead_radius, bearing(scene) + F64(i - 1) * 9.4)
-      <g class="bead {hope.question.name}" transform="translate({at.svg()})">
+      <g class="bead {hope.question.name} {hope.name}" transform="translate({at.svg()})">
         <title>{sitting.words.label(hope)}</title>
         <circle r="18.5"/>
         <Icon name={tags.icon(hope)} x="-12" y="-12"/>
