@@ -18,7 +18,11 @@
 .event:nth-child(4) { animation-delay: 0.18s }
 .event:hover { translate: 0 -2px }
 .event:focus-visible { outline: 2px solid var(--paper); outline-offset: 7px }
-.event[aria-pressed="true"] { background: #fffaf0; box-shadow: 0 0 0 2px var(--night), 0 0 0 6px var(--player) }
+
+.event[aria-pressed="true"] {
+  background: #fffaf0;
+  box-shadow: 0 0 0 2px var(--night), 0 0 0 6px var(--player);
+}
 
 .title { font: 600 1.15rem / 1.35 var(--serif) }
 .text { grid-column: 1 / -1; font: 1rem / 1.32 var(--serif) }

@@ -1,8 +1,21 @@
-.drawing, .secret, .hope-card { display: grid; gap: 1rem; justify-items: center; text-align: center }
+.drawing, .secret, .hope-card {
+  display: grid;
+  gap: 1rem;
+  justify-items: center;
+  text-align: center;
+}
+
 .drawing { max-width: 40rem; margin: 3vh auto }
 h2 { font-size: 2.1rem; line-height: 1.15; overflow-wrap: anywhere }
 
-.backs { display: grid; grid-template-columns: repeat(2, minmax(0, 13.5rem)); gap: 6%; justify-content: center; width: 100%; margin: 1.2rem 0 }
+.backs {
+  display: grid;
+  grid-template-columns: repeat(2, minmax(0, 13.5rem));
+  gap: 6%;
+  justify-content: center;
+  width: 100%;
+  margin: 1.2rem 0;
+}
 
 .back {
   display: grid;
@@ -24,7 +37,15 @@ h2 { font-size: 2.1rem; line-height: 1.15; overflow-wrap: anywhere }
 .back.second { rotate: 3deg }
 .back:hover { translate: 0 -0.4rem }
 .back.drawn { border-color: var(--seam); color: var(--faint); rotate: 0deg }
-.back svg { width: 85%; height: auto; fill: none; stroke: currentColor; stroke-width: 1.5; stroke-linejoin: round }
+
+.back svg {
+  width: 85%;
+  height: auto;
+  fill: none;
+  stroke: currentColor;
+  stroke-width: 1.5;
+  stroke-linejoin: round;
+}
 
 .private { width: 33rem; border: 1px solid var(--player); background: var(--cloth) }
 .private::backdrop { background: #171d2ee8 }

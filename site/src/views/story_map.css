@@ -1,4 +1,12 @@
-.map { display: block; width: 100%; font: 21px var(--serif); text-anchor: middle; stroke-linecap: round; stroke-linejoin: round }
+.map {
+  display: block;
+  width: 100%;
+  font: 21px var(--serif);
+  text-anchor: middle;
+  stroke-linecap: round;
+  stroke-linejoin: round;
+}
+
 path { fill: none }
 
 .fork { color: #283150; transition: color 0.4s }
