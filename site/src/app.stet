@@ -8,6 +8,10 @@ import ./views/secrets { Drawing, PrivateLook }
 import ./views/telling { Telling }
 import ./views/top_bar { TopBar }
 
+// The saved form has both hopes, so nothing that draws may ask for it, even by way of a helper.
+// package.stet closes the other ways to a hope.
+claim never uses Game.saved except [sitting.save]
+
 view Page() {
   <main class="page dark {sitting.book.name}">
     if sitting.playing is some(current) { <Play current={current}/> } else { <Home/> }
