@@ -5,7 +5,7 @@ import ./deal { Deal }
 import ./hopes { Hope }
 import ./map { Scene }
 import ./players { Both, Player }
-import ./story { Offer, Story }
+import ./story { Offer, Story, Turn }
 
 pub type Stage = drawing | telling | guessing | revealed
 
@@ -19,14 +19,22 @@ pub type Game {
   pub readonly guesses: Both<Hope?>? = none,
 }
   claim if @guesses is not none { @story.is_over() }
+  // Nothing happens in the story until both have a hope.
+  claim (@has_drawn.first and @has_drawn.second) or @story == Story()
 
 pub fn Game.new(dealt: Deal) -> Game {
   claim result.looking is none and result.revealed_deal() is none
+  claim result.dealt == dealt and result.story == Story()
+  claim not result.has_drawn.first and not result.has_drawn.second
 
   Game { dealt }
 }
 
 pub fn Game.stage(self) -> Stage {
+  claim (result == :drawing) == not (@has_drawn.first and @has_drawn.second)
+  claim (result is :guessing | :revealed) == (@story.turns.size == 6)
+  claim (result == :revealed) == (@guesses is not none)
+
   if @guesses is not none { return :revealed }
   if @story.is_over() { return :guessing }
   if @has_drawn.first and @has_drawn.second { :telling } else { :drawing }
@@ -52,38 +60,64 @@ pub fn Game.revealed_deal(self) -> Deal? {
 
 // Only one player can look at a time.
 pub fn Game.look(edit self, player: Player) {
-  claim @looking == (old @looking else player) and @dealt == old @dealt
+  claim identical(self, Game { ..old self, looking: old @looking else player })
 
   if @looking is not none { return }
   @looking = player
 }
 
+// A player has drawn once they've seen their hope and put it away.
 pub fn Game.hide(edit self) {
-  claim @looking is none and @dealt == old @dealt
+  claim identical(self, Game { ..old self, looking: none, has_drawn: @has_drawn })
+  claim every player: Player {
+    @has_drawn.of(player) == (old @has_drawn.of(player) or old @looking == player)
+  }
 
   if @looking.take() is some(player) { @has_drawn.of(player) = true }
 }
 
 fn Game.can_move(self) -> Bool { @stage() == :telling and @looking is none }
 
+spec fn is_ready(game: Game) -> Bool {
+  game.has_drawn.first and game.has_drawn.second and game.looking is none
+}
+
+// The holder chooses, and keeps the string until they've made the next offer.
 pub fn Game.choose(edit self, scene: Scene) -> Bool {
-  claim if result { @private_hope() is none }
-  claim @dealt == old @dealt and @looking == old @looking
+  spec before = old @story
+  claim result == (is_ready(old self) and before.offer is some(offer) and offer.has(scene))
+  claim if result { @private_hope() is none } else { identical(self, old self) }
+  claim if result and before.offer is some(received) {
+    @story.turns == before.turns + [Turn { player: before.holder, received, chosen: scene }]
+      and @story.holder == before.holder
+      and @story.offer is none
+  }
+
+  claim identical(self, Game { ..old self, story: @story })
 
   @can_move() and @story.choose(scene)
 }
 
 // The string is never handed over while a hope is showing.
 pub fn Game.pass(edit self, offer: Offer) -> Bool {
-  claim if result { @private_hope() is none }
-  claim @dealt == old @dealt and @looking == old @looking
+  spec before = old @story
+  claim result == (is_ready(old self) and before.offer is none and offer.follows(before.scene()))
+  claim if result { @private_hope() is none } else { identical(self, old self) }
+  claim if result {
+    @story.turns == before.turns and @story.holder != before.holder and @story.offer == offer
+  }
+
+  claim identical(self, Game { ..old self, story: @story })
 
   @can_move() and @story.pass(offer)
 }
 
 pub fn Game.turn_over(edit self, guesses: Both<Hope?>) {
-  claim @dealt == old @dealt and @story == old @story
+  claim identical(self, Game { ..old self, guesses: @guesses })
   claim (@revealed_deal() is not none) == @story.is_over()
+
+  // Nobody can change a guess once they've seen the answer.
+  claim if @story.is_over() { @guesses == (old @guesses else guesses) }
 
   if @stage() == :guessing { @guesses = guesses }
 }

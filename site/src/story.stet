@@ -93,3 +93,16 @@ pub fn Story.pass(edit self, offer: Offer) -> Bool {
   @holder = @holder.other()
   true
 }
+
+// Whatever moves are tried, nobody plays out of turn or gets more turns than the other, and the
+// holder always has a move until the sixth turn ends the story.
+pub proof fn play_is_fair_and_never_stuck(told: Story) {
+  claim every i, turn in told.turns { (turn.player == :first) == (i % 2 == 0) }
+  claim told.turns.size <= 6 and told.is_over() == (told.turns.size == 6)
+  claim told.is_over() == map.is_ending(told.scene())
+  claim if told.is_over() {
+    told.options().is_empty()
+  } else {
+    told.options() is [left, right, ..] and Offer { left, right }.follows(told.scene())
+  }
+}
