@@ -1,4 +1,4 @@
-import test_tabs { css, open_tab, wait }
+import test_tabs { BrowserTab, css, open_tab, wait }
 import ./steps {
   begin_story, begin_with_hopes, draw, finish_with_hopes, mark, offer, play, show_hope, sit_down,
 }
@@ -140,6 +140,32 @@ test "a reload keeps the story and whose turn it is, but not a hope that was sho
     tab.reload()
     expect tab.screen() == before
   }
+}
+
+test "a reload after every move changes nothing, and each player ends with the hope that they drew"
+    with test_tabs {
+  tab = sit_down()
+  bens = draw(tab, "Ben")
+  reload_unchanged(tab)
+  adas = draw(tab, "Ada")
+  for i, (chosen, refused) in steps.wedding_story {
+    offer(tab, chosen, refused)
+    reload_unchanged(tab)
+    expect tab.texts(css(".prompt .who")) == [["Ada", "Ben"][i % 2]]
+    mark(tab, chosen)
+    tab.click("Let it happen")
+    reload_unchanged(tab)
+  }
+
+  tab.click("Turn over the hopes")
+  reload_unchanged(tab)
+  expect tab.texts(css(".wish")) == [adas, bens]
+}
+
+fn reload_unchanged(tab: BrowserTab) {
+  before = tab.screen()
+  tab.reload()
+  expect tab.screen() == before
 }
 
 test "a saved game whose hopes can't both come true isn't loaded" with test_tabs {

@@ -144,15 +144,58 @@ pub fn Game.saved(self) -> SavedGame {
   }
 }
 
+spec fn SavedGame.scene_after(self, played: Int) -> Scene {
+  if played == 0 { map.opening } else { @turns[played - 1].1 }
+}
+
+spec fn SavedGame.is_legal(self) -> Bool {
+  @hopes.first.question != @hopes.second.question
+    and ((@has_drawn.first and @has_drawn.second) or (@turns.is_empty() and @offer is none))
+    and (every i, turn in @turns { turn.0.follows(@scene_after(i)) and turn.0.has(turn.1) })
+    and (if @offer is some(offer) { offer.follows(@scene_after(@turns.size)) })
+}
+
 pub fn SavedGame.load(self) -> Game? {
   claim if result is some(loaded) { loaded.private_hope() is none }
+  claim (result is not none) == @is_legal()
+  claim if result is some(loaded) {
+    loaded.dealt.hopes == @hopes
+      and loaded.has_drawn == @has_drawn
+      and loaded.story.turns.size == @turns.size
+      and (every i, turn in loaded.story.turns { (turn.received, turn.chosen) == @turns[i] })
+      and loaded.story.offer == @offer
+      and loaded.guesses == (if loaded.story.is_over() { @guesses } else { none })
+  }
 
   var loaded = Game { dealt: try Deal.for_hopes(@hopes), has_drawn: @has_drawn }
-  for (received, chosen) in @turns {
+  for played, (received, chosen) in @turns {
+    invariant loaded.dealt.hopes == @hopes and loaded.has_drawn == @has_drawn
+    invariant loaded.looking is none and loaded.guesses is none and loaded.story.offer is none
+    invariant loaded.story.turns.size == played
+    invariant every i, turn in loaded.story.turns { (turn.received, turn.chosen) == @turns[i] }
+
     if not loaded.pass(received) or not loaded.choose(chosen) { return none }
   }
 
   if @offer is some(offer) and not loaded.pass(offer) { return none }
   if @guesses is some(guesses) { loaded.turn_over(guesses) }
   loaded
+}
+
+// Every game loads again just as it was saved, but with nobody looking. Each player has the same
+// hope, and the turns, the holder, the offer and the guesses are the same.
+pub proof fn a_saved_game_loads_the_same(game: Game) {
+  claim game.saved().load() == Game { ..game, looking: none }
+
+  // Who played each turn isn't saved, since it follows from the turn's number.
+  loaded = game.saved().load() else return
+  story.play_is_fair_and_never_stuck(game.story)
+  story.play_is_fair_and_never_stuck(loaded.story)
+  prove every i, turn in game.story.turns { loaded.story.turns[i] == turn }
+  prove loaded.story.turns == game.story.turns
+}
+
+// The tab keeps it as JSON.
+pub proof fn a_saved_game_reads_back(saved: SavedGame) {
+  claim json.try_decode<SavedGame>(json.encode(saved)) == saved
 }
