@@ -1,11 +1,14 @@
 // A story and its secret hopes. The deal is private to this file, and a view can only get at a hope
-// through `private_hope` or `revealed_deal`. The only other way out is the saved form, at the end.
+// through `private_hope` or `revealed_deal`. The only other way out is the saved form, at the end,
+// which package.stet keeps from the views.
 import json { Json }
 import ./deal { Deal }
 import ./hopes { Hope }
 import ./map { Scene }
 import ./players { Both, Player }
 import ./story { Offer, Story, Turn }
+
+part secrecy
 
 pub type Stage = drawing | telling | guessing | revealed
 
