@@ -12,6 +12,9 @@ import ./views/top_bar { TopBar }
 // package.stet closes the other ways to a hope.
 claim never uses Game.saved except [sitting.save]
 
+// Every new game comes from the one function that's proved to deal at random.
+claim never uses Game.new except [sitting.deal_hopes]
+
 view Page() {
   <main class="page dark {sitting.book.name}">
     if sitting.playing is some(current) { <Play current={current}/> } else { <Home/> }

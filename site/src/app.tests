@@ -1,4 +1,5 @@
 import test_tabs { BrowserTab, css, open_tab, wait }
+import ./hopes { Hope }
 import ./steps {
   begin_story, begin_with_hopes, draw, finish_with_hopes, mark, offer, play, show_hope, sit_down,
 }
@@ -326,6 +327,25 @@ test "dealing again starts afresh, with the seats swapped" with test_tabs {
   _ = draw(tab, "Ada")
   _ = draw(tab, "Ben")
   expect tab.is_visible("Ada, pick two to offer Ben") and tab.is_visible("To begin")
+}
+
+// Twelve fair deals give a player three or fewer of the nine hopes about once in 6,000 times.
+test "each player's hope varies from game to game, whether or not the page is loaded again"
+    with test_tabs {
+  reloads = each(false, true)
+  tab = open_tab("/")
+  var firsts = Set<Hope>(), seconds = Set<Hope>()
+  for _ in 0..12 {
+    if reloads { tab.reload() }
+    tab.click("Deal the hopes")
+    dealt = steps.saved_game(tab).hopes
+    firsts.add(dealt.first)
+    seconds.add(dealt.second)
+    tab.click("New story")
+    tab.click("Drop it")
+  }
+
+  expect firsts.size > 3 and seconds.size > 3
 }
 
 test "no run of clicks and reloads breaks the page" with test_tabs {

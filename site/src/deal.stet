@@ -44,6 +44,15 @@ test "your own hope never tells you which of its three endings is the agreement"
   ).size == 3
 }
 
+test "your own hope leaves four that your friend may hold, each as likely as the others" {
+  hope = Hope.all[each(0..9)]
+  player = each(players.Player.first, players.Player.second)
+  friends = deck()
+    .filter(dealt => dealt.hopes.of(player) == hope)
+    .map(dealt => dealt.hopes.of(player.other()))
+  expect friends.size == 4 and Set.of(friends).size == 4
+}
+
 expect all_deals().size == 54 and deck().size == 36
 expect Deal.for_hopes(Both { first: :leaves, second: :kept })?.agreement == 35
 expect Deal.for_hopes(Both { first: :leaves, second: :stays }) is none

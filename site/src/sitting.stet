@@ -38,13 +38,21 @@ pub fn rename(player: Player, name: Str) { @names.of(player) = name }
 
 pub fn open_book(chosen: Book) { @book = chosen }
 
+// A deal that could be foreseen would be no secret, so it's a fresh pick from the whole deck.
 pub fn deal_hopes() {
+  claim Game.new called
+  claim before Game.new(dealt) {
+    last Random.below(count) returned place and count == deck().size and deck().get(place) == dealt
+  }
+
   deals = deck()
   @playing = Game(deals[Random.below(deals.size)])
 }
 
 // The players change seats, so that the other one has the last word.
 pub fn play_again() {
+  claim deal_hopes called
+
   @names = Both { first: name_of(:second), second: name_of(:first) }
   deal_hopes()
 }

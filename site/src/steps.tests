@@ -1,6 +1,7 @@
 // Steps that the page tests share. Ada is the first player, and Ben is the second.
-import json
+import json { Json }
 import test_tabs { BrowserTab, css, open_tab, wait }
+import ./game { SavedGame }
 
 pub fn sit_down() -> BrowserTab {
   tab = open_tab("/")
@@ -43,6 +44,13 @@ pub fn begin_with_hopes(adas: Str, bens: Str) -> BrowserTab {
   )
   tab.reload()
   tab
+}
+
+data Stored { playing: SavedGame }
+Stored is Json
+
+pub fn saved_game(tab: BrowserTab) -> SavedGame {
+  json.decode<Stored>(tab.stored(:session, "sitting") else panic("a game is saved")).playing
 }
 
 pub fn mark(tab: BrowserTab, title: Str) { tab.click(css(".event .title", text: title)) }
