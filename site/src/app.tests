@@ -185,6 +185,9 @@ test "until the hopes are turned over, the shared screen reads the same whatever
     expect one.screen() == other.screen()
     for tab in [one, other] { tab.click("Let it happen") }
     expect one.screen() == other.screen()
+    for tab in [one, other] { tab.click("Story so far") }
+    expect one.screen() == other.screen()
+    for tab in [one, other] { tab.click("Close") }
   }
 
   for tab in [one, other] { tab.click("Turn over the hopes") }

@@ -1,0 +1,103 @@
+#!/usr/bin/env python3
+"""Makes the same moves under different deals, and compares the page's whole markup after each click.
+
+Until the reveal it has to be the same under all of them. While a player is looking at their hope,
+it has to be the same under all the deals that give them that hope, whatever their friend holds."""
+
+import itertools
+import os
+
+from support.chromium import open_tab
+
+QUESTIONS = [
+    ["leaves", "stays", "returns"],
+    ["kept", "sold", "shared"],
+    ["love", "friendship", "farewell"],
+]
+
+# All 54 deals are drawn. To save time, 18 are played out, in which each player holds each hope
+# twice, with a different one for their friend.
+DEALS = [
+    ({"Ada": adas[place], "Ben": bens[(place + shift) % 3]}, shift == 1)
+    for adas, bens in itertools.permutations(QUESTIONS, 2)
+    for place, shift in itertools.product(range(3), repeat=2)
+]
+
+
+# Each of these steps yields a name for the screen, and whose hope is showing, if anyone's is.
+def look(tab, button):
+    for name in ["Ada", "Ben"]:
+        tab.click(text=button.format(name))
+        tab.wait(1)
+        yield f"the warning before {name}'s card", None
+        tab.click(text=f"I’m {name}. Show my hope")
+        yield f"{name}'s card", name
+        tab.click(text="Hide my hope")
+        yield f"the screen after {name}'s card", None
+
+
+def open_dialogs(tab):
+    for panel in ["Story so far", "How to play"]:
+        tab.click(text=panel)
+        yield panel, None
+        tab.click("[aria-label=Close]")
+    tab.click(text="New story")
+    yield "New story", None
+    tab.click(text="Keep playing")
+    yield from look(tab, "{}’s hope")
+
+
+def move(tab, name, cards):
+    for card in cards:
+        tab.click(".event", nth=card)
+        yield f"a card marked for {name}", None
+    tab.click(".move .go")
+    yield f"the screen after {name}", None
+
+
+def play(tab, is_played_out):
+    yield "the opening", None
+    yield from look(tab, "{}, draw your hope")
+    if not is_played_out:
+        return
+
+    for turn in range(1, 7):
+        yield from move(tab, f"offer {turn}", [0, 2])
+        # By now some deals have lost their agreement, and others haven't.
+        if turn == 5:
+            yield from open_dialogs(tab)
+        yield from move(tab, f"choice {turn}", [turn % 2])
+
+    yield from open_dialogs(tab)
+    for player in ["first", "second"]:
+        tab.click(f"fieldset.{player} button")
+        yield f"the {player} player's guess", None
+
+
+def first_difference(one, other):
+    start = max(0, len(os.path.commonprefix([one, other])) - 100)
+    return f"\n  {one[start:start + 200]}\n  {other[start:start + 200]}"
+
+
+with open_tab() as tab:
+    first_seen, cards_drawn = {}, set()
+    for hopes, is_played_out in DEALS:
+        tab.deal(hopes["Ada"], hopes["Ben"])
+        wishes = {}
+        for step, (screen, looking) in enumerate(play(tab, is_played_out)):
+            markup = tab.markup()
+            earlier, expected = first_seen.setdefault((step, hopes.get(looking)), (hopes, markup))
+            assert markup == expected, (
+                f"{screen} tells {earlier} from {hopes}:{first_difference(expected, markup)}"
+            )
+            if looking:
+                [wish] = tab.texts(".wish")
+                assert wishes.setdefault(looking, wish) == wish, f"{screen} changed under {hopes}"
+
+        cards = (wishes["Ada"], wishes["Ben"])
+        cards_drawn.add(cards)
+        if is_played_out:
+            tab.click(text="Turn over the hopes")
+            assert tuple(tab.texts(".wish")) == cards, f"{hopes} is revealed wrongly"
+
+    assert len(cards_drawn) == 54, "the page didn't get every deal"
