@@ -109,6 +109,20 @@ test "a player can look at their own hope again on anyone's turn" with test_tabs
   }
 }
 
+test "every later look begins by telling the friend to look away, and gives them time to"
+    with test_tabs {
+  tab = begin_story()
+  for (name, friend) in [("Ben", "Ada"), ("Ada", "Ben"), ("Ada", "Ben")] {
+    tab.click("{name}’s hope")
+    wait(500ms)
+    expect tab.is_visible("{friend}, look away") and tab.is_disabled("I’m {name}. Show my hope")
+    wait(1m)
+    expect tab.count(css(".wish")) == 0
+    show_hope(tab, name)
+    tab.click("Hide my hope")
+  }
+}
+
 test "the map lights the endings that the options, or the marked one, can still reach"
     with test_tabs {
   tab = begin_story()

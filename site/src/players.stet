@@ -1,4 +1,5 @@
 import json { Json }
+import unicode
 
 pub type Player = first | second
 
@@ -26,11 +27,18 @@ pub fn shown_name(typed: Both<Text>, player: Player) -> Text {
   if is_taken { "{name} {Int(player) + 1}" } else { name }
 }
 
+pub proof fn names_tell_the_players_apart(typed: Both<Text>) {
+  claim shown_name(typed, :first) != shown_name(typed, :second)
+  claim every player: Player { not shown_name(typed, player).is_empty() }
+}
+
 fn typed_or_default(typed: Both<Text>, player: Player) -> Text {
-  name = typed.of(player).trim()
+  name = unicode.trim(typed.of(player))
   if name.is_empty() { "Player {Int(player) + 1}" } else { name }
 }
 
 expect shown_name(Both { first: " Ada ", second: "" }, :first) == "Ada"
 expect shown_name(Both { first: "Ada", second: " " }, :second) == "Player 2"
+expect shown_name(Both { first: "\u{3000}\u{a0}", second: "" }, :first) == "Player 1"
+expect shown_name(Both { first: "Sam\u{a0}", second: "Sam" }, :first) == "Sam 1"
 expect shown_name(Both { first: "Sam", second: "sam" }, :second) == "sam 2"

@@ -14,6 +14,9 @@ const longest_look = 30s
 // The player who has asked to see their hope.
 var asking: Player? = none
 
+// A hope that's showing belongs to the player whose friend was told to look away.
+tested claim sitting.playing?.looking is none or sitting.playing?.looking == @asking
+
 pub fn ask_to_look(player: Player) { @asking = player }
 
 fn put_away() {
