@@ -49,6 +49,22 @@ test "the hopes can be turned over at the end, once, and no sooner" {
   expect game.revealed_deal()?.agreement == 35 and game.guesses == no_guesses
 }
 
+test "every deal can be won by legal moves, whichever event comes first" {
+  for dealt in deal.all_deals() {
+    for first in map.exits(map.opening) {
+      var game = Game { ..drawn_game(), dealt }
+      for scene in map.route_between(first, dealt.agreement) {
+        spare = game.story.options().filter(other => other != scene)[0]
+        expect game.pass(Offer { left: scene, right: spare }) and game.choose(scene)
+      }
+
+      granted = map.leanings(game.story.scene())
+      expect game.stage() == :guessing
+      expect granted.has(dealt.hopes.first) and granted.has(dealt.hopes.second)
+    }
+  }
+}
+
 test "a saved game can't skip a turn, or reveal the hopes early" {
   saved = drawn_game().saved()
   expect SavedGame { ..saved, turns: [(Offer { left: 5, right: 6 }, 5)] }.load() is none

@@ -89,6 +89,17 @@ pub fn Miss.was_offered(self, told: Story) -> Bool {
   told.turns[@turns_kept].received.has(@turning())
 }
 
+// The review never blames a turn for a loss that wasn't one: however play had gone on from an
+// option of a later turn, it couldn't have granted both hopes. This is said of the map's routes
+// themselves, and not of `leads_to`, which the code uses.
+pub proof fn no_later_turn_could_have_won(told: Story, dealt: Deal, later: Int, route: [Scene]) {
+  require told.is_over() and last_open_turn(told, dealt) <= later < told.turns.size
+  require is_route(route) and route.size > 0 and told.turns[later].received.has(route[0])
+  claim not grants_both(route[route.size - 1], dealt.hopes)
+
+  map.routes_are_found(route, 0)
+}
+
 // The move that the review points to was made in the turn that it names: either that turn's choice,
 // or its offer.
 pub proof fn the_slip_is_in_the_last_open_turn(told: Story, dealt: Deal) {

@@ -19,6 +19,8 @@ pub fn Offer.follows(self, scene: Scene) -> Bool {
 pub data Turn { player: Player, received: Offer, chosen: Scene }
 
 pub fn Turn.refused(self) -> Scene {
+  claim @received.has(result) and (result != @chosen or @received.left == @received.right)
+
   if @chosen == @received.left { @received.right } else { @received.left }
 }
 
@@ -56,6 +58,10 @@ pub fn Story.is_over(self) -> Bool { @turns.size == turn_count }
 
 // What the holder has in front of them, to choose from or to offer.
 pub fn Story.options(self) -> List<Scene> {
+  claim every scene: Scene {
+    result.has(scene) == (exits(@scene()).has(scene) and (@offer?.has(scene) else true))
+  }
+
   if @offer is some(offer) { [offer.left, offer.right] } else { exits(@scene()) }
 }
 
