@@ -172,7 +172,6 @@ pub fn SavedGame.load(self) -> Game? {
 
   var loaded = Game { dealt: try Deal.for_hopes(@hopes), has_drawn: @has_drawn }
   for played, (received, chosen) in @turns {
-    invariant loaded.dealt.hopes == @hopes and loaded.has_drawn == @has_drawn
     invariant loaded.looking is none and loaded.guesses is none and loaded.story.offer is none
     invariant loaded.story.turns.size == played
     invariant every i, turn in loaded.story.turns { (turn.received, turn.chosen) == @turns[i] }
