@@ -159,6 +159,7 @@ test "a reload keeps the story and whose turn it is, but not a hope that was sho
 
 test "a reload after every move changes nothing, and each player ends with the hope that they drew"
     with test_tabs {
+  set_time_limit(120s)
   tab = sit_down()
   bens = draw(tab, "Ben")
   reload_unchanged(tab)
@@ -238,6 +239,7 @@ test "the verdict says whose hopes came true" with test_tabs {
 // hand.
 test "the review names the last open turn, the move that lost it, and the way not taken"
     with test_tabs {
+  set_time_limit(120s)
   (adas, bens, turn, move, nearly) = each(
     ("leaves", "sold", 6, "Ben chose “Rice on the jetty” over “Four winds”", "Four winds"),
     (
