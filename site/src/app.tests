@@ -1,7 +1,7 @@
 import test_tabs { BrowserTab, css, open_tab, wait }
 import ./hopes { Hope }
 import ./steps {
-  begin_story, begin_with_hopes, draw, finish_with_hopes, mark, offer, play, show_hope, sit_down,
+  begin_story, begin_with_hopes, draw, finish_with_hopes, mark, offer, play, reload_unchanged, show_hope, sit_down,
 }
 
 test "the opening's relationships are strung between four hands" with test_tabs {
@@ -176,12 +176,6 @@ test "a reload after every move changes nothing, and each player ends with the h
   tab.click("Turn over the hopes")
   reload_unchanged(tab)
   expect tab.texts(css(".wish")) == [adas, bens]
-}
-
-fn reload_unchanged(tab: BrowserTab) {
-  before = tab.screen()
-  tab.reload()
-  expect tab.screen() == before
 }
 
 test "a saved game whose hopes can't both come true isn't loaded" with test_tabs {

@@ -1,6 +1,6 @@
 // Nothing that the players have entered is lost while their tab is open.
 import test_tabs { css, open_tab }
-import ./steps
+import ./steps { Screen, resume, saved_at }
 
 with test_tabs
 
@@ -26,4 +26,18 @@ test "a guess that's made before a reload still counts" {
   tab.reload()
   tab.click("Turn over the hopes")
   expect tab.texts(css(".outcome .prose")) == ["It wasn’t to be.", "It came true. Ada guessed it."]
+}
+
+// The controls are found by Tab, so one that's added later is tried too.
+test "whichever control is used, on whichever screen, a reload changes nothing" {
+  set_time_limit(120s)
+  saved = saved_at(Screen.all[each(0..Screen.all.size)])
+  tab = open_tab("/")
+  resume(tab, saved)
+  for control in 0..=tab.count(css(":enabled")) {
+    resume(tab, saved)
+    for _ in 0..=control { tab.press("tab") }
+    for key in ["x", "space", "escape"] { tab.press(key) }
+    steps.reload_unchanged(tab)
+  }
 }

@@ -2,6 +2,11 @@
 import json { Json }
 import test_tabs { BrowserTab, css, open_tab, wait }
 import ./game { SavedGame }
+import ./hopes { Hope }
+import ./map { Scene }
+import ./players { Both }
+import ./shelf { Book }
+import ./story { Offer }
 
 pub fn sit_down() -> BrowserTab {
   tab = open_tab("/")
@@ -46,11 +51,60 @@ pub fn begin_with_hopes(adas: Str, bens: Str) -> BrowserTab {
   tab
 }
 
-data Stored { playing: SavedGame }
+data Stored { names: Both<Text>, book: Book, playing: SavedGame? }
 Stored is Json
 
 pub fn saved_game(tab: BrowserTab) -> SavedGame {
-  json.decode<Stored>(tab.stored(:session, "sitting") else panic("a game is saved")).playing
+  text = tab.stored(:session, "sitting") else panic("the sitting is saved")
+  json.decode<Stored>(text).playing else panic("a game is saved")
+}
+
+pub table Screen | turns_played: Int {
+  home | 0
+  drawing | 0
+  offering | 2
+  choosing | 3
+  guessing | 6
+  revealed | 6
+}
+
+// The turns of `wedding_story`.
+const wedding_turns: List<(Offer, Scene)> = [
+  (Offer { left: 2, right: 4 }, 4),
+  (Offer { left: 8, right: 10 }, 10),
+  (Offer { left: 11, right: 16 }, 11),
+  (Offer { left: 17, right: 18 }, 17),
+  (Offer { left: 26, right: 27 }, 26),
+  (Offer { left: 35, right: 36 }, 35),
+]
+
+// What a tab has saved once it has reached this screen.
+pub fn saved_at(
+  screen: Screen,
+  names: Both<Text> = Both { first: "Ada", second: "Ben" },
+  hopes: Both<Hope> = Both { first: :stays, second: :kept },
+  book: Book = :tern_point,
+) -> Text {
+  game = SavedGame {
+    hopes,
+    has_drawn: Both { first: true, second: screen != :drawing },
+    turns: wedding_turns[..screen.turns_played],
+    offer: if screen == :choosing { wedding_turns[screen.turns_played].0 } else { none },
+    guesses: if screen == :revealed { Both { first: :love, second: :sold } } else { none },
+  }
+
+  json.encode(Stored { names, book, playing: if screen == :home { none } else { game } })
+}
+
+pub fn resume(tab: BrowserTab, saved: Str) {
+  tab.store(:session, "sitting", saved, is_heard: false)
+  tab.reload()
+}
+
+pub fn reload_unchanged(tab: BrowserTab) {
+  before = tab.screen()
+  tab.reload()
+  expect tab.screen() == before
 }
 
 pub fn mark(tab: BrowserTab, title: Str) { tab.click(css(".event .title", text: title)) }
