@@ -1,7 +1,8 @@
 import test_tabs { BrowserTab, css, open_tab, wait }
 import ./hopes { Hope }
 import ./steps {
-  begin_story, begin_with_hopes, draw, finish_with_hopes, mark, offer, play, reload_unchanged, show_hope, sit_down,
+  begin_story, begin_with_hopes, draw, finish_with_hopes, mark, offer, play, reload_unchanged,
+  show_hope, sit_down,
 }
 
 test "the opening's relationships are strung between four hands" with test_tabs {

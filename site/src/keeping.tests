@@ -41,3 +41,19 @@ test "whichever control is used, on whichever screen, a reload changes nothing" 
     steps.reload_unchanged(tab)
   }
 }
+
+test "a new deal keeps no marked card or guess from the last one" {
+  tab = open_tab("/")
+  (screen, pick) = each(
+    (Screen.offering, css(".event:first-child")),
+    (Screen.guessing, css("fieldset.first button", text: "A romance")),
+  )
+  resume(tab, saved_at(screen))
+  tab.click(pick)
+  expect tab.count(css("[aria-pressed=true]")) == 1
+  for button in ["New story", "Drop it", "Deal the hopes"] { tab.click(button) }
+  for name in ["Ada", "Ben"] { _ = steps.draw(tab, name) }
+  expect tab.count(css("[aria-pressed=true]")) == 0 and tab.count(css(".ending.bright")) == 9
+  for (chosen, refused) in steps.wedding_story { steps.play(tab, chosen, refused) }
+  expect tab.count(css("[aria-pressed=true]")) == 0
+}

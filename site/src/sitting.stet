@@ -9,10 +9,19 @@ import ./players { Both, Player }
 import ./shelf { Book }
 import ./story { Offer }
 
+// What's been picked on the shared screen, but not yet played.
+pub data Picks {
+  cards: List<Scene> = [],
+  guesses: Both<Hope?> = Both { first: none, second: none },
+}
+
+Picks is Json
+
 data Saved {
   names: Both<Text> = Both { first: "", second: "" },
   book: Book = :tern_point,
   playing: SavedGame? = none,
+  picks: Picks = Picks {},
 }
 
 Saved is Json
@@ -23,13 +32,14 @@ live store = storage.slot("sitting", Saved {}, area: :session)
 pub var names = @store.value.names
 pub var book = @store.value.book
 pub var playing: Game? = @store.value.playing?.load()
+pub var picks = @store.value.picks
 
 pub live words = @book.tale()
 
 task save {
-  restart on @playing
+  restart on @names, @book, @playing, @picks
 
-  @store.set(Saved { names: @names, book: @book, playing: @playing?.saved() })
+  @store.set(Saved { names: @names, book: @book, playing: @playing?.saved(), picks: @picks })
 }
 
 pub fn name_of(player: Player) -> Text { players.shown_name(@names, player) }
@@ -47,6 +57,7 @@ pub fn deal_hopes() {
 
   deals = deck()
   @playing = Game(deals[Random.below(deals.size)])
+  @picks = Picks {}
 }
 
 // The players change seats, so that the other one has the last word.
@@ -67,8 +78,24 @@ pub fn look(player: Player) { change(current => current.look(player)) }
 
 pub fn hide() { change(current => current.hide()) }
 
-pub fn choose(scene: Scene) { change(current => _ = current.choose(scene)) }
+// Marking one card too many lets go of the earliest.
+pub fn toggle_card(scene: Scene, needed: Int) {
+  if @picks.cards.has(scene) { return @picks.cards.retain(other => other != scene) }
+  if @picks.cards.size == needed { _ = @picks.cards.remove(0) }
+  @picks.cards.push(scene)
+}
 
-pub fn pass(offer: Offer) { change(current => _ = current.pass(offer)) }
+pub fn play_cards() {
+  match replace(edit @picks.cards, []).sorted() {
+    [scene] => change(current => _ = current.choose(scene))
+    [left, right] => change(current => _ = current.pass(Offer { left, right }))
+    else => {}
+  }
+}
 
-pub fn turn_over(guesses: Both<Hope?>) { change(current => current.turn_over(guesses)) }
+pub fn guess(player: Player, hope: Hope?) { @picks.guesses.of(player) = hope }
+
+pub fn turn_over() {
+  guesses = @picks.guesses
+  change(current => current.turn_over(guesses))
+}

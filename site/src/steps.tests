@@ -60,12 +60,12 @@ pub fn saved_game(tab: BrowserTab) -> SavedGame {
 }
 
 pub table Screen | turns_played: Int {
-  home | 0
-  drawing | 0
-  offering | 2
-  choosing | 3
-  guessing | 6
-  revealed | 6
+  home           | 0
+  drawing        | 0
+  offering       | 2
+  choosing       | 3
+  guessing       | 6
+  revealed       | 6
 }
 
 // The turns of `wedding_story`.

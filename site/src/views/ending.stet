@@ -10,8 +10,6 @@ import ./secrets { HopeCard }
 import ./tags { HopeTag, Leanings }
 
 pub view Guessing(told: Story) {
-  var guesses: Both<Hope?> = Both { first: none, second: none }
-
   <div class="finale">
     <Cradle words={sitting.words} path={told.path()}/>
     <div class="last-words">
@@ -27,18 +25,18 @@ pub view Guessing(told: Story) {
           ", what was {name_of(player.other())} hoping for?"
         </legend>
         for hope in Hope.all {
-          is_guess = @guesses.of(player) == hope
+          is_guess = sitting.picks.guesses.of(player) == hope
           <button
             class="plain"
             aria-pressed={is_guess}
-            on.click={@guesses.of(player) = if is_guess { none } else { hope }}
+            on.click={sitting.guess(player, if is_guess { none } else { hope })}
           >
             <HopeTag hope={hope}/>
           </button>
         }
       </fieldset>
     }
-    <button class="go" on.click={sitting.turn_over(@guesses)}>"Turn over the hopes"</button>
+    <button class="go" on.click={sitting.turn_over()}>"Turn over the hopes"</button>
   </div>
 }
 

@@ -1,9 +1,9 @@
 // The screen that both players watch while the story is told. It's given the Story alone, and so
 // can't show a hope.
 import ../hopes { Question }
-import ../map { Scene }
+import ../map
 import ../sitting { name_of }
-import ../story { Offer, Story }
+import ../story { Story }
 import ./cradle { Cradle }
 import ./event_card { EventCard }
 import ./story_map { Pin, StoryMap }
@@ -12,27 +12,10 @@ import ./tags { HopeTag }
 const letters = ["A", "B", "C", "D"]
 
 pub view Telling(told: Story) {
-  // The cards that the holder has picked, but not yet played.
-  var marked: List<Scene> = []
-
+  live marked = sitting.picks.cards
   live is_choosing = told.offer is not none
   live needed = if @is_choosing { 1 } else { 2 }
   live options = told.options()
-
-  // Marking one card too many lets go of the earliest.
-  fn toggle(scene: Scene) {
-    if @marked.has(scene) { return @marked.retain(other => other != scene) }
-    if @marked.size == @needed { _ = @marked.remove(0) }
-    @marked.push(scene)
-  }
-
-  fn play() {
-    match replace(edit @marked, []).sorted() {
-      [scene] => sitting.choose(scene)
-      [left, right] => sitting.pass(Offer { left, right })
-      else => {}
-    }
-  }
 
   <div class="telling {told.holder.name}">
     <Cradle
@@ -54,11 +37,11 @@ pub view Telling(told: Story) {
             after={told.scene()}
             letter={letters[i]}
             is_marked={@marked.has(scene)}
-            on.toggle={toggle(scene)}
+            on.toggle={sitting.toggle_card(scene, @needed)}
           />
         }
       </div>
-      <button class="go" disabled={@marked.size < @needed} on.click={play()}>
+      <button class="go" disabled={@marked.size < @needed} on.click={sitting.play_cards()}>
         if @is_choosing {
           "Let it happen"
         } else {
