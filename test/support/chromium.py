@@ -1,5 +1,6 @@
-"""Opens the built site in Chromium, for what Stet's page tests can't do: read the whole markup, and
-send an event to the window. It speaks the DevTools protocol over a pipe, and needs no packages."""
+"""Opens the built site in Chromium, for what Stet's page tests can't do: read the whole markup, send
+an event to the window, and go back to a page that the browser has kept. It speaks the DevTools
+protocol over a pipe, and needs no packages."""
 
 import contextlib
 import functools
@@ -36,7 +37,7 @@ FAKE_CLOCK = """{
 class Tab:
     def __init__(self, browser, address):
         self.browser, self.address = browser, address
-        self.session, self.last_id, self.has_loaded = {}, 0, False
+        self.session, self.last_id, self.events = {}, 0, set()
         target = self.call("Target.createTarget", url="about:blank")
         self.session = self.call("Target.attachToTarget", flatten=True, **target)
         self.call("Page.enable")
@@ -50,7 +51,7 @@ class Tab:
             assert ready, "Chromium has stopped"
             text += self.browser.stdout.read(ready.find(b"\0") + 1 or len(ready))
         message = json.loads(text[:-1])
-        self.has_loaded |= message.get("method") == "Page.loadEventFired"
+        self.events.add(message.get("method"))
         return message
 
     def call(self, method, **params):
@@ -68,10 +69,20 @@ class Tab:
         assert "exceptionDetails" not in reply, reply["result"]
         return reply["result"].get("value")
 
-    def load(self):
-        self.has_loaded = False
-        self.call("Page.navigate", url=self.address)
-        while not self.has_loaded:
+    def load(self, query=""):
+        self.events.clear()
+        self.call("Page.navigate", url=self.address + query)
+        self.wait_for_page("Page.loadEventFired")
+
+    def back(self):
+        history = self.call("Page.getNavigationHistory")
+        earlier = history["entries"][history["currentIndex"] - 1]
+        self.events.clear()
+        self.call("Page.navigateToHistoryEntry", entryId=earlier["id"])
+        self.wait_for_page("Page.frameNavigated")
+
+    def wait_for_page(self, event):
+        while event not in self.events:
             self.receive()
         while not self.texts("main"):
             self.evaluate(SETTLE)

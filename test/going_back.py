@@ -1,0 +1,27 @@
+#!/usr/bin/env python3
+"""Back wakes an earlier visit's page, which mustn't undo the moves that were made since."""
+
+from support.chromium import open_tab
+
+with open_tab() as tab:
+    for left_open in [[], ["Ada’s hope"], ["Ada’s hope", "Show my hope"]]:
+        tab.deal("leaves", "kept")
+        for name in ["Ada", "Ben"]:
+            for button in [f"{name}, draw your hope", "Show my hope", "Hide my hope"]:
+                tab.click(text=button)
+                tab.wait(1)
+        for button in left_open:
+            tab.click(text=button)
+            tab.wait(1)
+
+        tab.load("?second-visit")
+        for card in [0, 1]:
+            tab.click(".event", nth=card)
+        tab.click(text="Pass the string")
+
+        for step in [tab.back, tab.load]:
+            step()
+            shown = tab.texts(".prompt h2, dialog")
+            assert shown == ["Ada, your turn to hold it. Which happens?"], (
+                f"after {step.__name__}, with {left_open} left open, the page shows {shown}"
+            )
