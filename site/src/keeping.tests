@@ -1,5 +1,6 @@
 // Nothing that the players have entered is lost while their tab is open.
 import test_tabs { css, open_tab }
+import ./players { Both }
 import ./steps { Screen, resume, saved_at }
 
 with test_tabs
@@ -56,4 +57,22 @@ test "a new deal keeps no marked card or guess from the last one" {
   expect tab.count(css("[aria-pressed=true]")) == 0 and tab.count(css(".ending.bright")) == 9
   for (chosen, refused) in steps.wedding_story { steps.play(tab, chosen, refused) }
   expect tab.count(css("[aria-pressed=true]")) == 0
+}
+
+// A page test can't wake a page with Back, as test/going_back.py does. A write to local storage
+// under the same key stands in for that, since both make the page read what's saved again.
+test "a page that wakes on any screen shows what was saved last, and doesn't save over it" {
+  set_time_limit(120s)
+  left_on = Screen.all[each(0..Screen.all.size)]
+  tab = open_tab("/")
+  for screen in Screen.all {
+    resume(tab, saved_at(screen, names: Both { first: "Cy", second: "Di" }, book: :circus))
+    if screen is :offering | :choosing { tab.click(css(".event:last-child")) }
+    (saved, expected) = (tab.stored(:session, "sitting"), tab.screen())
+
+    resume(tab, saved_at(left_on))
+    tab.store(:session, "sitting", saved)
+    tab.store(:local, "sitting", screen.name)
+    expect tab.screen() == expected and tab.stored(:session, "sitting") == saved
+  }
 }
