@@ -26,8 +26,8 @@ data Saved {
 
 Saved is Json
 
-// Each tab keeps its own game, so one tab can never move or reveal another's.
-live store = storage.slot("sitting", Saved {}, area: :session)
+// Each tab keeps its own game, so one tab can never move another's. A duplicated tab gets a copy.
+live store = storage.slot("sitting", Saved {}, area: :session, on.outside_change: catch_up())
 
 pub var names = @store.value.names
 pub var book = @store.value.book
@@ -40,6 +40,14 @@ task save {
   restart on @names, @book, @playing, @picks
 
   @store.set(Saved { names: @names, book: @book, playing: @playing?.saved(), picks: @picks })
+}
+
+// Back can wake this page after a later visit, in the same tab, has played on.
+fn catch_up() {
+  @names = @store.value.names
+  @book = @store.value.book
+  @playing = @store.value.playing?.load()
+  @picks = @store.value.picks
 }
 
 pub fn name_of(player: Player) -> Text { players.shown_name(@names, player) }

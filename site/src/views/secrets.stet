@@ -76,6 +76,12 @@ view Warning(player: Player) {
     @is_ready = true
   }
 
+  // By the time that they come back to this page, it may have another game.
+  task close_on_leaving {
+    await Window.wait_for(["visibilitychange"])
+    put_away()
+  }
+
   <div class="secret">
     <h2>"{name_of(player.other())}, look away"</h2>
     <p class="aside">"The next card is for {name_of(player)} alone."</p>
