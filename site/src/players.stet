@@ -23,7 +23,7 @@ pub fn Both.of(self, player: Player) -> edit T {
 // the same.
 pub fn shown_name(typed: Both<Text>, player: Player) -> Text {
   name = typed_or_default(typed, player)
-  is_taken = name.equals_no_case_ascii(typed_or_default(typed, player.other()))
+  is_taken = as_read(name) == as_read(typed_or_default(typed, player.other()))
   if is_taken { "{name} {Int(player) + 1}" } else { name }
 }
 
@@ -34,7 +34,19 @@ pub proof fn names_tell_the_players_apart(typed: Both<Text>) {
 
 fn typed_or_default(typed: Both<Text>, player: Player) -> Text {
   name = unicode.trim(typed.of(player))
-  if name.is_empty() { "Player {Int(player) + 1}" } else { name }
+  is_blank = name.is_empty() or as_read(name).is_empty()
+  if is_blank { "Player {Int(player) + 1}" } else { name }
+}
+
+// A name without what a reader would pass over: its case, extra spaces and unseen marks, and the
+// way that a letter was typed.
+fn as_read(name: Str) -> Text {
+  var seen = ""
+  for letter in name.chars {
+    if not unicode.is_default_ignorable(letter) { seen.push_char(letter) }
+  }
+
+  unicode.name_key(unicode.words(unicode.nfkc(seen)).join(" "))
 }
 
 expect shown_name(Both { first: " Ada ", second: "" }, :first) == "Ada"
