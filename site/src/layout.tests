@@ -1,7 +1,8 @@
 // Where things are on the screen. These run in Chromium.
 import test_tabs { css, open_tab }
 import ./players { Both }
-import ./steps { resume, saved_at }
+import ./shelf { Book }
+import ./steps { Screen, resume, saved_at }
 
 with test_tabs
 
@@ -17,4 +18,26 @@ test "the nine guesses fit the narrowest phone" {
   tab.resize(320, 568)
   resume(tab, saved_at(:guessing))
   expect not tab.overflows_horizontally(css("html"))
+}
+
+test "every screen and dialog fits a narrow window, even with the widest names" {
+  set_time_limit(120s)
+  (book, width) = (each(Book.tern_point, Book.circus), each(320, 700))
+  name = "W".repeat(16)
+  tab = open_tab("/")
+  tab.resize(width, 568)
+  for screen in Screen.all {
+    resume(tab, saved_at(screen, names: Both { first: name, second: name }, book: book))
+    expect not tab.overflows_horizontally(css("html"))
+    if screen != :guessing { continue }
+    for button in ["Story so far", "How to play", "New story", "{name} 1’s hope"] {
+      tab.press("escape")
+      tab.click(button)
+      expect not tab.overflows_horizontally(css("dialog"))
+    }
+
+    steps.show_hope(tab, "{name} 1")
+    expect not tab.overflows_horizontally(css("dialog"))
+    tab.press("escape")
+  }
 }
