@@ -30,6 +30,7 @@ fieldset button {
   background: var(--cloth);
 }
 
+fieldset :global(.hope-tag) { white-space: normal; overflow-wrap: normal }
 fieldset button:hover { border-color: var(--seam) }
 fieldset button[aria-pressed="true"] { border-color: var(--player); background: var(--seam) }
 .go { grid-column: 1 / -1; justify-self: center }

@@ -6,7 +6,7 @@
 }
 
 .drawing { max-width: 40rem; margin: 3vh auto }
-h2 { font-size: 2.1rem; line-height: 1.15; overflow-wrap: anywhere }
+h2 { font-size: 2.1rem; line-height: 1.15 }
 
 .backs {
   display: grid;
@@ -29,7 +29,6 @@ h2 { font-size: 2.1rem; line-height: 1.15; overflow-wrap: anywhere }
   font: 1.15rem var(--serif);
   text-align: center;
   white-space: normal;
-  overflow-wrap: anywhere;
   rotate: -3deg;
   transition: rotate 0.25s, translate 0.25s;
 }

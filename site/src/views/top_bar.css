@@ -6,4 +6,5 @@ h1 { margin-right: auto; font-size: 1.3rem; font-style: italic }
 
 @media (width < 42rem) {
   .hopes { display: flex; flex: 100%; flex-wrap: wrap; justify-content: center; order: 1 }
+  .hopes button { flex-shrink: 1; height: auto; padding-block: 0.6rem; white-space: normal }
 }
