@@ -1,5 +1,6 @@
 // Where things are on the screen. These run in Chromium.
-import test_tabs { css, open_tab }
+import test_tabs { BoundingBox, BrowserTab, css, open_tab, wait }
+import ./hopes { Hope }
 import ./players { Both }
 import ./shelf { Book }
 import ./steps { Screen, resume, saved_at }
@@ -40,4 +41,22 @@ test "every screen and dialog fits a narrow window, even with the widest names" 
     expect not tab.overflows_horizontally(css("dialog"))
     tab.press("escape")
   }
+}
+
+// The pointer is still on this button when the friend looks back.
+fn place_of_hide_button(tab: BrowserTab, book: Book, hope: Hope) -> BoundingBox {
+  hopes = Both { first: hope, second: Hope.all[(Int(hope) + 3) % 9] }
+  resume(tab, saved_at(:offering, hopes: hopes, book: book))
+  tab.click("Ada’s hope")
+  steps.show_hope(tab, "Ada")
+  wait(1s)
+  place = tab.bounding_box("Hide my hope")
+  tab.click("Hide my hope")
+  place
+}
+
+test "a long wish leaves the pointer where a short one does" {
+  tab = open_tab("/")
+  expect place_of_hide_button(tab, :circus, :friendship)
+    == place_of_hide_button(tab, :circus, :leaves)
 }
