@@ -60,3 +60,13 @@ test "a long wish leaves the pointer where a short one does" {
   expect place_of_hide_button(tab, :circus, :friendship)
     == place_of_hide_button(tab, :circus, :leaves)
 }
+
+test "the button that hides a hope is in the same place whatever the hope is" {
+  set_time_limit(120s)
+  book = Book.all[each(0..Book.all.size)]
+  (width, height) = each((1280, 800), (320, 800))
+  tab = open_tab("/")
+  tab.resize(width, height)
+  places = Hope.all.map(hope => place_of_hide_button(tab, book, hope))
+  expect places.all(place => place == places[0])
+}
