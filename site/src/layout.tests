@@ -38,7 +38,8 @@ test "every screen and dialog fits a narrow window, even with the widest names" 
     }
 
     steps.show_hope(tab, "{name} 1")
-    expect not tab.overflows_horizontally(css("dialog"))
+    wait(1s)
+    expect not tab.overflows_horizontally(css("dialog, .secret"))
     tab.press("escape")
   }
 }

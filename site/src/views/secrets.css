@@ -49,6 +49,21 @@ h2 { font-size: 2.1rem; line-height: 1.15 }
 .private { width: 33rem; border: 1px solid var(--player); background: var(--cloth) }
 .private::backdrop { background: #171d2ee8 }
 
+/* The pointer is still on "Hide my hope" when the friend looks back, so the hope mustn't move it. */
+.shown {
+  display: grid;
+  grid-template-rows: minmax(0, 1fr) auto;
+  gap: 1rem;
+  height: min(29rem, 100dvh - 6rem);
+}
+
+.shown .secret { overflow-y: auto }
+.shown .go { justify-self: center }
+
+@media (width < 30rem) {
+  .shown { height: min(37rem, 100dvh - 6rem) }
+}
+
 .hope-card {
   align-content: center;
   gap: 0.6rem;

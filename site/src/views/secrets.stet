@@ -104,16 +104,18 @@ view ShownHope(hope: Hope) {
     put_away()
   }
 
-  <div class="secret" tabindex="-1" autofocus>
-    <HopeCard heading="Your secret hope" hope={hope}/>
-    <p class="aside">
-      "These three endings grant it. Just one of them grants your friend’s hope too."
-    </p>
-    <ul class="granting">
-      for ending in map.endings.filter(ending => map.grants(ending, hope)) {
-        <li><cite>{sitting.words.title_of(ending)}</cite><Leanings scene={ending}/></li>
-      }
-    </ul>
+  <div class="shown">
+    <div class="secret" tabindex="0" autofocus>
+      <HopeCard heading="Your secret hope" hope={hope}/>
+      <p class="aside">
+        "These three endings grant it. Just one of them grants your friend’s hope too."
+      </p>
+      <ul class="granting">
+        for ending in map.endings.filter(ending => map.grants(ending, hope)) {
+          <li><cite>{sitting.words.title_of(ending)}</cite><Leanings scene={ending}/></li>
+        }
+      </ul>
+    </div>
     <button class="go" on.click={put_away()}>"Hide my hope"</button>
   </div>
 }
