@@ -71,3 +71,12 @@ test "the button that hides a hope is in the same place whatever the hope is" {
   places = Hope.all.map(hope => place_of_hide_button(tab, book, hope))
   expect places.all(place => place == places[0])
 }
+
+test "going back to the tales shows the tales, on a phone" {
+  tab = open_tab("/")
+  tab.resize(360, 640)
+  resume(tab, saved_at(:revealed))
+  wait(2s)
+  tab.click("Back to the tales")
+  expect 0.0 <= tab.bounding_box(css(".shelf")).y < 640.0
+}
