@@ -80,3 +80,25 @@ test "going back to the tales shows the tales, on a phone" {
   tab.click("Back to the tales")
   expect 0.0 <= tab.bounding_box(css(".shelf")).y < 640.0
 }
+
+test "every way to another screen gives its heading the focus, and brings it into view" {
+  set_time_limit(120s)
+  (screen, buttons): (Screen, List<Text>) = each(
+    (:home, ["Deal the hopes"]),
+    (:drawing, ["Ben, draw your hope", "I’m Ben. Show my hope", "Hide my hope"]),
+    (:choosing, ["New story", "Drop it"]),
+    (:guessing, ["Turn over the hopes"]),
+    (:revealed, ["Swap seats and deal again"]),
+    (:revealed, ["Back to the tales"]),
+    (:revealed, ["New story"]),
+  )
+  tab = open_tab("/")
+  tab.resize(360, 640)
+  resume(tab, saved_at(screen))
+  for button in buttons {
+    tab.click(button)
+    wait(1s)
+  }
+
+  expect 0.0 <= tab.bounding_box(css("h1:focus, h2:focus")).y < 640.0
+}
