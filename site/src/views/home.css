@@ -7,7 +7,7 @@
 }
 
 form { display: grid; gap: 1rem }
-h1 { font-size: clamp(2.3rem, 4.6vw, 3.8rem); line-height: 1 }
+h1 { font-size: clamp(2.3rem, 4.6vw, 3.8rem); line-height: 1; scroll-margin-top: 100vh }
 
 .shelf button {
   display: grid;

@@ -9,7 +9,7 @@ pub view Home() {
   <div class="home">
     <form on.submit={sitting.deal_hopes()}>
       <p class="eyebrow">"Two friends · one screen · ten minutes"</p>
-      <h1>"Your Turn to Hold It"</h1>
+      <h1 tabindex="-1" autofocus>"Your Turn to Hold It"</h1>
       <p class="prose">
         "Pass a story back and forth like a loop of string. You each have a secret hope for how it "
         "ends, and you may not say what it is."
