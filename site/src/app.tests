@@ -426,3 +426,16 @@ test "the last screen tells the real ending and the missed one, each with its ow
     expect tab.count(css(".ending.bright .bead.{hope}")) == 1
   }
 }
+
+test "the review says what the key bead means, even if the story never leaned that way"
+    with test_tabs {
+  tab = begin_with_hopes("returns", "love")
+  play(tab, "A third letter", "A room to let")
+  play(tab, "Counting buckets", "One candle")
+  play(tab, "The door off its hinges", "A cottage for two")
+  play(tab, "The other debts", "The blue dress")
+  play(tab, "A stone from the step", "Forty keys")
+  play(tab, "Room on the sofa", "The open door")
+  tab.click("Turn over the hopes")
+  expect tab.texts(css(".hope-tag")).has("House kept")
+}
