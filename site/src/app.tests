@@ -439,3 +439,11 @@ test "the review says what the key bead means, even if the story never leaned th
   tab.click("Turn over the hopes")
   expect tab.texts(css(".hope-tag")).has("House kept")
 }
+
+test "wherever the map is, all nine beads are named, without help from the story's own tags"
+    with test_tabs {
+  tab = open_tab("/")
+  steps.resume(tab, steps.saved_at(steps.Screen.all[each(0..steps.Screen.all.size)]))
+  named = Set.of(tab.texts(css(":not(.leanings) > .hope-tag")))
+  expect tab.count(css(".map")) == 0 or named.size == 9
+}
