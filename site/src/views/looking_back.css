@@ -9,6 +9,7 @@
 }
 
 figure { margin: 0; text-align: center }
+.key { display: flex; flex-wrap: wrap; gap: 0.3rem; justify-content: center; margin: 0.6rem 0 }
 .account, .nearly { display: grid; gap: 0.9rem }
 h2 { font-size: 1.8rem; line-height: 1.15 }
 

@@ -1,11 +1,12 @@
 // The review: when both hopes were last in reach, and the story that was nearly told.
 import ../deal { Deal }
+import ../hopes { Hope }
 import ../review { Miss, last_open_turn, nearest_miss }
 import ../sitting { name_of }
 import ../story { Story }
 import ./cradle { Cradle }
 import ./story_map { Agreement, MissedRoute, StoryMap, TurnMarker }
-import ./tags { Leanings }
+import ./tags { HopeTag, Leanings }
 
 pub view LookingBack(told: Story, dealt: Deal) {
   last_turn = last_open_turn(told, dealt)
@@ -20,6 +21,9 @@ pub view LookingBack(told: Story, dealt: Deal) {
           <TurnMarker turn={turn} number={i + 1} is_ringed={i + 1 == last_turn}/>
         }
       </StoryMap>
+      <div class="key">
+        for hope in Hope.all { <HopeTag hope={hope}/> }
+      </div>
       <figcaption class="aside">
         "Your story is the red string. Gold marks turn {last_turn}, and the "
         if missed is none {
