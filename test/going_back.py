@@ -5,11 +5,7 @@ from support.chromium import open_tab
 
 with open_tab() as tab:
     for left_open in [[], ["Ada’s hope"], ["Ada’s hope", "Show my hope"]]:
-        tab.deal("leaves", "kept")
-        for name in ["Ada", "Ben"]:
-            for button in [f"{name}, draw your hope", "Show my hope", "Hide my hope"]:
-                tab.click(text=button)
-                tab.wait(1)
+        tab.begin_story("leaves", "kept")
         for button in left_open:
             tab.click(text=button)
             tab.wait(1)

@@ -101,6 +101,13 @@ class Tab:
         self.evaluate(f"sessionStorage.setItem('sitting', JSON.stringify({json.dumps(saved)}))")
         self.load()
 
+    def begin_story(self, adas, bens):
+        self.deal(adas, bens)
+        for name in ["Ada", "Ben"]:
+            for button in [f"{name}, draw your hope", "Show my hope", "Hide my hope"]:
+                self.click(text=button)
+                self.wait(1)
+
     def click(self, selector="button", text="", nth=0):
         self.evaluate(f"""{{
           const found = [...document.querySelectorAll({json.dumps(selector)})]
