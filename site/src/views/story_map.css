@@ -1,6 +1,8 @@
 .map {
   display: block;
   width: 100%;
+  /* A high-contrast theme repaints the page behind the map, but not the map's own colors. */
+  background: var(--night);
   font: 21px var(--serif);
   text-anchor: middle;
   stroke-linecap: round;
