@@ -58,7 +58,7 @@ pub fn open_book(chosen: Book) { @book = chosen }
 
 // A deal that could be foreseen would be no secret, so it's a fresh pick from the whole deck.
 pub fn deal_hopes() {
-  claim Game.new called
+  claim last Game.new returned fresh and @playing == fresh
   claim before Game.new(dealt) {
     last Random.below(count) returned place and count == deck().size and deck().get(place) == dealt
   }
@@ -71,6 +71,7 @@ pub fn deal_hopes() {
 // The players change seats, so that the other one has the last word.
 pub fn play_again() {
   claim deal_hopes called
+  claim last Game.new returned fresh and @playing == fresh
 
   @names = Both { first: name_of(:second), second: name_of(:first) }
   deal_hopes()
