@@ -1,6 +1,8 @@
 #!/usr/bin/env python3
 """A hope is put away when the window loses the focus, even though its tab is still in sight."""
 
+import time
+
 from support.chromium import open_tab
 
 with open_tab() as tab:
@@ -14,3 +16,15 @@ with open_tab() as tab:
             for event in ["blur", "focus"]:
                 tab.send_to_window(event)
                 assert tab.texts(".wish, dialog") == [], f"{name}'s hope shows after {event}"
+
+    # Tab goes to "Hide my hope", and then out of the page, so here the browser sends the event.
+    tab.click(text="Ada’s hope")
+    tab.wait(1)
+    tab.click(text="Show my hope")
+    tab.press_tab()
+    assert len(tab.texts(".wish")) == 1, "the hope went while the focus was still in the page"
+    tab.press_tab()
+    deadline = time.monotonic() + 10
+    while tab.evaluate("document.hasFocus()") and tab.texts(".wish"):
+        assert time.monotonic() < deadline, "Tab didn't take the focus out of the page"
+    assert tab.texts(".wish, dialog") == [], "the hope shows after the focus has left the page"

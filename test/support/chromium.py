@@ -117,6 +117,11 @@ class Tab:
         }}
         {SETTLE}""")
 
+    def press_tab(self):
+        for kind in ["keyDown", "keyUp"]:
+            self.call("Input.dispatchKeyEvent", type=kind, key="Tab", windowsVirtualKeyCode=9)
+        self.evaluate(SETTLE)
+
     def wait(self, seconds):
         self.evaluate(f"pass_time({seconds * 1000}); {SETTLE}")
 
