@@ -5,9 +5,9 @@ Until the reveal it has to be the same under all of them. While a player is look
 it has to be the same under all the deals that give them that hope, whatever their friend holds."""
 
 import itertools
-import os
 
 from support.chromium import open_tab
+from support.screens import first_difference, look, move, open_dialogs
 
 QUESTIONS = [
     ["leaves", "stays", "returns"],
@@ -22,37 +22,6 @@ DEALS = [
     for adas, bens in itertools.permutations(QUESTIONS, 2)
     for place, shift in itertools.product(range(3), repeat=2)
 ]
-
-
-# Each of these steps yields a name for the screen, and whose hope is showing, if anyone's is.
-def look(tab, button):
-    for name in ["Ada", "Ben"]:
-        tab.click(text=button.format(name))
-        tab.wait(1)
-        yield f"the warning before {name}'s card", None
-        tab.click(text=f"I’m {name}. Show my hope")
-        yield f"{name}'s card", name
-        tab.click(text="Hide my hope")
-        yield f"the screen after {name}'s card", None
-
-
-def open_dialogs(tab):
-    for panel in ["Story so far", "How to play"]:
-        tab.click(text=panel)
-        yield panel, None
-        tab.click("[aria-label=Close]")
-    tab.click(text="New story")
-    yield "New story", None
-    tab.click(text="Keep playing")
-    yield from look(tab, "{}’s hope")
-
-
-def move(tab, name, cards):
-    for card in cards:
-        tab.click(".event", nth=card)
-        yield f"a card marked for {name}", None
-    tab.click(".move .go")
-    yield f"the screen after {name}", None
 
 
 def play(tab, is_played_out):
@@ -72,11 +41,6 @@ def play(tab, is_played_out):
     for player in ["first", "second"]:
         tab.click(f"fieldset.{player} button")
         yield f"the {player} player's guess", None
-
-
-def first_difference(one, other):
-    start = max(0, len(os.path.commonprefix([one, other])) - 100)
-    return f"\n  {one[start:start + 200]}\n  {other[start:start + 200]}"
 
 
 with open_tab() as tab:

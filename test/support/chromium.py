@@ -88,10 +88,11 @@ class Tab:
             self.evaluate(SETTLE)
         self.evaluate(SETTLE)
 
-    def deal(self, adas, bens):
+    def deal(self, adas, bens, book="tern_point"):
         """Starts a game between Ada and Ben, whose hopes are fixed by way of a saved game."""
         saved = {
             "names": {"first": "Ada", "second": "Ben"},
+            "book": book,
             "playing": {
                 "hopes": {"first": adas, "second": bens},
                 "has_drawn": {"first": False, "second": False},
@@ -101,8 +102,8 @@ class Tab:
         self.evaluate(f"sessionStorage.setItem('sitting', JSON.stringify({json.dumps(saved)}))")
         self.load()
 
-    def begin_story(self, adas, bens):
-        self.deal(adas, bens)
+    def begin_story(self, adas, bens, book="tern_point"):
+        self.deal(adas, bens, book)
         for name in ["Ada", "Ben"]:
             for button in [f"{name}, draw your hope", "Show my hope", "Hide my hope"]:
                 self.click(text=button)
