@@ -7,8 +7,19 @@ import ./map { Scene }
 import ./players { Both }
 import ./story { Offer, Story }
 
+// A `hedging` bot knows which hopes the deck pairs with its own, and keeps their endings open. A
+// `reading` one doesn't know the deck, but learns from what the other picks.
+type Habit = selfish | hedging | reading
+
 // `suspicion` has a weight for each hope that the other player might hold.
-data Bot { hope: Hope, is_reading: Bool, suspicion: List<F64> = List.filled(9, 1.0) }
+data Bot { hope: Hope, habit: Habit, suspicion: List<F64> }
+
+fn Bot.new(hope: Hope, habit: Habit) -> Bot {
+  partners = deck().filter(dealt => dealt.hopes.first == hope).map(dealt => dealt.hopes.second)
+  suspicion =
+    Hope.all.map(theirs => if habit != :hedging or partners.has(theirs) { 1.0 } else { 0.0 })
+  Bot { hope, habit, suspicion }
+}
 
 // How good a card looks to someone who thinks only of this hope.
 fn appeal(scene: Scene, hope: Hope) -> F64 {
@@ -18,7 +29,7 @@ fn appeal(scene: Scene, hope: Hope) -> F64 {
 
 fn Bot.worth(self, scene: Scene) -> F64 {
   var worth = appeal(scene, @hope)
-  if not @is_reading { return worth }
+  if @habit == :selfish { return worth }
   for i, theirs in Hope.all {
     supposed = Deal.for_hopes(Both { first: @hope, second: theirs }) else continue
     if map.leads_to(scene, supposed.agreement) { worth += 20.0 * @suspicion[i] / @suspicion.sum() }
@@ -28,6 +39,7 @@ fn Bot.worth(self, scene: Scene) -> F64 {
 }
 
 fn Bot.watch(edit self, picked: [Scene], options: [Scene]) {
+  if @habit != :reading { return }
   for i, theirs in Hope.all {
     if theirs.question == @hope.question { @suspicion[i] = 0.0 }
     @suspicion[i] *= picked.sum(scene => appeal(scene, theirs).exp())
@@ -35,11 +47,8 @@ fn Bot.watch(edit self, picked: [Scene], options: [Scene]) {
   }
 }
 
-fn is_won(dealt: Deal, is_reading: Bool, edit rng: random.Rng) -> Bool {
-  var bots = Both {
-    first: Bot { hope: dealt.hopes.first, is_reading },
-    second: Bot { hope: dealt.hopes.second, is_reading },
-  }
+fn is_won(dealt: Deal, habit: Habit, edit rng: random.Rng) -> Bool {
+  var bots = Both { first: Bot(dealt.hopes.first, habit), second: Bot(dealt.hopes.second, habit) }
 
   var told = Story()
   while not told.is_over() {
@@ -59,18 +68,24 @@ fn is_won(dealt: Deal, is_reading: Bool, edit rng: random.Rng) -> Bool {
   told.scene() == dealt.agreement
 }
 
-fn percent_won(is_reading: Bool) -> Int {
+fn percent_won(habit: Habit) -> Int {
   rounds = 5
   var rng = random.new(1), won = 0
   for _ in 0..rounds {
     for dealt in deck() {
-      if is_won(dealt, is_reading, edit rng) { won += 1 }
+      if is_won(dealt, habit, edit rng) { won += 1 }
     }
   }
 
   100 * won / (rounds * deck().size)
 }
 
-test "players who ignore each other usually miss the agreement" { expect percent_won(false) < 50 }
+test "players who ignore each other usually miss the agreement" {
+  expect percent_won(:selfish) < 50
+}
 
-test "players who read each other nearly always find it" { expect percent_won(true) >= 90 }
+test "players who read each other nearly always find it" { expect percent_won(:reading) >= 90 }
+
+test "reading each other does better than knowing the deck" {
+  expect percent_won(:reading) > percent_won(:hedging)
+}
