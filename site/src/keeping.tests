@@ -76,3 +76,17 @@ test "a page that wakes on any screen shows what was saved last, and doesn't sav
     expect tab.screen() == expected and tab.stored(:session, "sitting") == saved
   }
 }
+
+test "if the storage is full, the players are told, and can still play" {
+  tab = open_tab("/")
+  tab.set_storage_full(true)
+  tab.type("First player", "Ada")
+  expect tab.screen().contains("couldn't be saved")
+  tab.click("Deal the hopes")
+  for name in ["Ada", "Player 2"] { _ = steps.draw(tab, name) }
+  steps.play(tab, "A third letter", "A room to let")
+  tab.hide()
+  tab.show()
+  tab.store(:local, "sitting", "read again")
+  expect tab.texts(css(".prompt h2")) == ["Ada, pick two to offer Player 2"]
+}
