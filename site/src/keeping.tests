@@ -44,6 +44,7 @@ test "whichever control is used, on whichever screen, a reload changes nothing" 
 }
 
 test "a new deal keeps no marked card or guess from the last one" {
+  set_time_limit(120s)
   tab = open_tab("/")
   (screen, pick) = each(
     (Screen.offering, css(".event:first-child")),

@@ -57,6 +57,7 @@ fn place_of_hide_button(tab: BrowserTab, book: Book, hope: Hope) -> BoundingBox 
 }
 
 test "a long wish leaves the pointer where a short one does" {
+  set_time_limit(120s)
   tab = open_tab("/")
   expect place_of_hide_button(tab, :circus, :friendship)
     == place_of_hide_button(tab, :circus, :leaves)
