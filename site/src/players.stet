@@ -34,6 +34,8 @@ pub proof fn names_tell_the_players_apart(typed: Both<Text>) {
 
 fn typed_or_default(typed: Both<Text>, player: Player) -> Text {
   name = unicode.trim(typed.of(player))
+
+  // The second test covers the first, but the proof that no name is empty needs both.
   is_blank = name.is_empty() or as_read(name).is_empty()
   if is_blank { "Player {Int(player) + 1}" } else { name }
 }
