@@ -230,6 +230,15 @@ test "the verdict says whose hopes came true" with test_tabs {
   expect tab.texts(css(".reveal h2")) == [verdict]
 }
 
+test "two wrong guesses don't hold it together, though no agreement was missed" with test_tabs {
+  tab = finish_with_hopes("leaves", "kept")
+  tab.click(css("fieldset.first button", text: "A romance"))
+  tab.click(css("fieldset.second button", text: "A romance"))
+  tab.click("Turn over the hopes")
+  expect tab.texts(css(".reveal h2")) == ["Both hopes came true, with some luck"]
+  expect tab.has_text(css(".cause"), "no agreement was missed")
+}
+
 // The story goes through scenes 4, 10, 11, 17, 26 and 35. These answers were traced on the map by
 // hand.
 test "the review names the last open turn, the move that lost it, and the way not taken"
