@@ -5,6 +5,7 @@ import ../map { Scene }
 import ../players { Both, Player }
 import ../sitting { name_of }
 import ../story { Story }
+import ../verdict { Verdict, judge }
 import ./cradle { Cradle }
 import ./secrets { HopeCard }
 import ./tags { HopeTag, Leanings }
@@ -40,17 +41,18 @@ pub view Guessing(told: Story) {
   </div>
 }
 
-fn verdict(ending: Scene, hopes: Both<Hope>) -> Text {
-  match Player.all.filter(player => map.grants(ending, hopes.of(player))) {
-    [] => "It slipped through all your fingers"
-    [player] => "Only {name_of(player)}’s hope came true"
-    else => "You held it together"
+fn headline(verdict: Verdict) -> Text {
+  match verdict {
+    :held_together => "You held it together"
+    :lucky => "Both hopes came true, with some luck"
+    :only(player) => "Only {name_of(player)}’s hope came true"
+    :slipped => "It slipped through all your fingers"
   }
 }
 
 pub view Reveal(ending: Scene, dealt: Deal, guesses: Both<Hope?>) {
   <section class="reveal">
-    <h2 tabindex="-1" autofocus>{verdict(ending, dealt.hopes)}</h2>
+    <h2 tabindex="-1" autofocus>{headline(judge(ending, dealt.hopes, guesses))}</h2>
     for player in Player.all {
       hope = dealt.hopes.of(player)
       reader = name_of(player.other())
