@@ -1,8 +1,8 @@
 import test_tabs { BrowserTab, css, open_tab, wait }
 import ./hopes { Hope }
 import ./steps {
-  begin_story, begin_with_hopes, draw, finish_with_hopes, mark, offer, play, reload_unchanged,
-  show_hope, sit_down,
+  begin_story, begin_with_hopes, draw, finish_with_hopes, guess, mark, offer, play,
+  reload_unchanged, show_hope, sit_down,
 }
 
 test "the opening's relationships are strung between four hands" with test_tabs {
@@ -218,22 +218,29 @@ test "the ending reveals each hope, whether it came true, and what the other gue
     == ["It wasn’t to be. Ben guessed “Ines stays”.", "It came true. Ada guessed it."]
 }
 
-test "the verdict says whose hopes came true" with test_tabs {
-  (adas, bens, verdict) = each(
-    ("leaves", "kept", "You held it together"),
-    ("leaves", "sold", "Only Ada’s hope came true"),
-    ("stays", "kept", "Only Ben’s hope came true"),
-    ("stays", "sold", "It slipped through all your fingers"),
+test "the verdict says whose hopes came true, when both guesses are right" with test_tabs {
+  set_time_limit(120s)
+  ((adas, bens_guess), (bens, adas_guess), verdict) = each(
+    (("leaves", "Ines leaves"), ("kept", "House kept"), "You held it together"),
+    (("leaves", "Ines leaves"), ("love", "A romance"), "You held it together"),
+    (("leaves", "Ines leaves"), ("sold", "House sold"), "Only Ada’s hope came true"),
+    (("stays", "Ines stays"), ("kept", "House kept"), "Only Ben’s hope came true"),
+    (("stays", "Ines stays"), ("sold", "House sold"), "It slipped through all your fingers"),
   )
   tab = finish_with_hopes(adas, bens)
+  guess(tab, "Ada", adas_guess)
+  guess(tab, "Ben", bens_guess)
   tab.click("Turn over the hopes")
   expect tab.texts(css(".reveal h2")) == [verdict]
 }
 
-test "two wrong guesses don't hold it together, though no agreement was missed" with test_tabs {
+test "a wrong guess doesn't hold it together, though no agreement was missed" with test_tabs {
+  set_time_limit(120s)
+  (adas_guess, bens_guess) =
+    each(("A romance", "A romance"), ("A romance", "Ines leaves"), ("House kept", "A romance"))
   tab = finish_with_hopes("leaves", "kept")
-  tab.click(css("fieldset.first button", text: "A romance"))
-  tab.click(css("fieldset.second button", text: "A romance"))
+  guess(tab, "Ada", adas_guess)
+  guess(tab, "Ben", bens_guess)
   tab.click("Turn over the hopes")
   expect tab.texts(css(".reveal h2")) == ["Both hopes came true, with some luck"]
   expect tab.has_text(css(".cause"), "no agreement was missed")
@@ -320,6 +327,14 @@ test "the story so far says what each player chose, turned down and held back" w
     "Ben turned down Counting buckets",
     "Ben chose One candle",
   ]
+}
+
+test "the first screen and \"How to play\" both say what winning takes" with test_tabs {
+  rule = "Winning takes both hopes coming true, and both guesses being right."
+  expect open_tab("/").has_text(css(".rules"), rule)
+  tab = begin_story()
+  tab.click("How to play")
+  expect tab.has_text(css("dialog .rules"), rule)
 }
 
 test "reading the rules halfway through an offer doesn't lose it" with test_tabs {

@@ -138,3 +138,8 @@ pub fn finish_with_hopes(adas: Str, bens: Str) -> BrowserTab {
   for (chosen, refused) in wedding_story { play(tab, chosen, refused) }
   tab
 }
+
+pub fn guess(tab: BrowserTab, name: Str, label: Str) {
+  seat = if name == "Ada" { "first" } else { "second" }
+  tab.click(css("fieldset.{seat} button", text: label))
+}

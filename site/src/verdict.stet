@@ -16,9 +16,10 @@ pub fn judge(ending: Scene, hopes: Both<Hope>, guesses: Both<Hope?>) -> Verdict 
   claim (result == :only(:first)) == (has_first and not has_second)
   claim (result == :only(:second)) == (has_second and not has_first)
 
+  has_misread = Player.all.any(player => guesses.of(player) != hopes.of(player.other()))
   match Player.all.filter(player => grants(ending, hopes.of(player))) {
     [] => :slipped
     [player] => :only(player)
-    else => :held_together
+    else => if has_misread { :lucky } else { :held_together }
   }
 }

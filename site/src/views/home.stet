@@ -67,5 +67,10 @@ pub view Rules() {
       "Each event leans toward two hopes. Watch what your friend chooses and offers, and make room "
       "for it. From turn 3, endings start to close."
     </li>
+    <li>
+      <h2>"Guess in secret"</h2>
+      "After the ending, guess your friend’s hope. Winning takes both hopes coming true, and both "
+      "guesses being right."
+    </li>
   </ol>
 }
