@@ -1,11 +1,13 @@
 // The game is meant to be won by reading each other. These tests have two simple bots play every
-// deal, with and without watching each other's moves. Neither is ever told the other's hope.
+// deal, with and without watching each other's moves, and then guess. Neither is ever told the
+// other's hope.
 import random
 import ./deal { Deal, deck }
 import ./hopes { Hope }
 import ./map { Scene }
 import ./players { Both }
 import ./story { Offer, Story }
+import ./verdict { Verdict, judge }
 
 // A `hedging` bot knows which hopes the deck pairs with its own, and keeps their endings open. A
 // `reading` one doesn't know the deck, but learns from what the other picks.
@@ -47,7 +49,14 @@ fn Bot.watch(edit self, picked: [Scene], options: [Scene]) {
   }
 }
 
-fn is_won(dealt: Deal, habit: Habit, edit rng: random.Rng) -> Bool {
+// The likeliest of the hopes that the ending grants. The shuffle draws between ties.
+fn Bot.guess(self, ending: Scene, edit rng: random.Rng) -> Hope? {
+  var granted = map.leanings(ending).filter(theirs => theirs.question != @hope.question)
+  rng.shuffle(edit granted)
+  granted.max_by(theirs => (1e9 * @suspicion[Int(theirs)] / @suspicion.sum()).to_int_clamped())
+}
+
+fn play(dealt: Deal, habit: Habit, edit rng: random.Rng) -> Verdict {
   var bots = Both { first: Bot(dealt.hopes.first, habit), second: Bot(dealt.hopes.second, habit) }
 
   var told = Story()
@@ -65,27 +74,41 @@ fn is_won(dealt: Deal, habit: Habit, edit rng: random.Rng) -> Bool {
     }
   }
 
-  told.scene() == dealt.agreement
+  first = bots.first.guess(told.scene(), edit rng)
+  second = bots.second.guess(told.scene(), edit rng)
+  judge(told.scene(), dealt.hopes, Both { first, second })
 }
 
-fn percent_won(habit: Habit) -> Int {
-  rounds = 5
-  var rng = random.new(1), won = 0
+// Of every hundred games, how many grant both hopes, and how many of those are won.
+data Score { agreed: F64, won: F64 }
+
+fn score(habit: Habit) -> Score {
+  rounds = 20
+  var rng = random.new(1), verdicts = List<Verdict>()
   for _ in 0..rounds {
-    for dealt in deck() {
-      if is_won(dealt, habit, edit rng) { won += 1 }
-    }
+    for dealt in deck() { verdicts.push(play(dealt, habit, edit rng)) }
   }
 
-  100 * won / (rounds * deck().size)
+  share = 100.0 / F64(verdicts.size)
+  Score {
+    agreed: share * F64(verdicts.count(verdict => verdict is :held_together | :lucky)),
+    won: share * F64(verdicts.count(verdict => verdict == :held_together)),
+  }
+}
+
+test "players who never watch each other win under a quarter of their games" {
+  expect score(each(Habit.selfish, Habit.hedging)).won < 25.0
 }
 
 test "players who ignore each other usually miss the agreement" {
-  expect percent_won(:selfish) < 50
+  expect score(:selfish).agreed < 50.0
 }
 
-test "players who read each other nearly always find it" { expect percent_won(:reading) >= 90 }
+test "players who read each other nearly always find the agreement, and win three games in four" {
+  readers = score(:reading)
+  expect readers.agreed >= 90.0 and readers.won >= 75.0
+}
 
-test "reading each other does better than knowing the deck" {
-  expect percent_won(:reading) > percent_won(:hedging)
+test "reading each other finds the agreement more often than knowing the deck does" {
+  expect score(:reading).agreed > score(:hedging).agreed
 }
