@@ -1,5 +1,6 @@
 import test_tabs { BrowserTab, css, open_tab, wait }
 import ./hopes { Hope }
+import ./players { Both }
 import ./steps {
   begin_story, begin_with_hopes, draw, finish_with_hopes, guess, mark, offer, play,
   reload_unchanged, show_hope, sit_down,
@@ -384,6 +385,22 @@ test "each player's hope varies from game to game, whether or not the page is lo
   }
 
   expect firsts.size > 3 and seconds.size > 3
+}
+
+// Five hundred fair deals miss it about once in 10,000 times.
+test "a new game can deal “Ines leaves” with “A romance”" with test_tabs {
+  set_time_limit(120s)
+  tab = open_tab("/")
+  var is_dealt = false
+  for _ in 0..500 {
+    tab.click("Deal the hopes")
+    is_dealt = steps.saved_game(tab).hopes == Both { first: :leaves, second: :love }
+    if is_dealt { break }
+    tab.click("New story")
+    tab.click("Drop it")
+  }
+
+  expect is_dealt
 }
 
 test "no run of clicks and reloads breaks the page" with test_tabs {

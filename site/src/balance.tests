@@ -17,7 +17,7 @@ type Habit = selfish | hedging | reading
 data Bot { hope: Hope, habit: Habit, suspicion: List<F64> }
 
 fn Bot.new(hope: Hope, habit: Habit) -> Bot {
-  partners = deck().filter(dealt => dealt.hopes.first == hope).map(dealt => dealt.hopes.second)
+  partners = deck.filter(dealt => dealt.hopes.first == hope).map(dealt => dealt.hopes.second)
   suspicion =
     Hope.all.map(theirs => if habit != :hedging or partners.has(theirs) { 1.0 } else { 0.0 })
   Bot { hope, habit, suspicion }
@@ -86,7 +86,7 @@ fn score(habit: Habit) -> Score {
   rounds = 20
   var rng = random.new(1), verdicts = List<Verdict>()
   for _ in 0..rounds {
-    for dealt in deck() { verdicts.push(play(dealt, habit, edit rng)) }
+    for dealt in deck { verdicts.push(play(dealt, habit, edit rng)) }
   }
 
   share = 100.0 / F64(verdicts.size)
@@ -98,10 +98,6 @@ fn score(habit: Habit) -> Score {
 
 test "players who never watch each other win under a quarter of their games" {
   expect score(each(Habit.selfish, Habit.hedging)).won < 25.0
-}
-
-test "players who ignore each other usually miss the agreement" {
-  expect score(:selfish).agreed < 50.0
 }
 
 test "players who read each other nearly always find the agreement, and win three games in four" {

@@ -23,36 +23,33 @@ pub fn Deal.for_hopes(hopes: Both<Hope>) -> Deal? {
   Deal { hopes, agreement: try endings.first_where(ending => grants_both(ending, hopes)) }
 }
 
-pub fn all_deals() -> List<Deal> {
+// No deal is left out, since knowing which were would stand in for reading your friend.
+pub const deck: List<Deal> =
   Hope.all.flat_map(first => Hope.all.filter_map(second => Deal.for_hopes(Both { first, second })))
-}
 
-// If one event just before the end leans toward both hopes, two players who ignore each other will
-// usually meet there anyway. Those deals are left out of the deck.
-pub fn deck() -> List<Deal> {
-  last_leanings = map.scenes_in(map.turn_count - 1).map(map.leanings)
-  all_deals().filter(dealt => {
-    not last_leanings.any(both => both.has(dealt.hopes.first) and both.has(dealt.hopes.second))
-  })
+// So a fair pick from the deck makes every deal as likely as any other.
+pub proof fn the_deck_has_every_deal_once(first: Hope, second: Hope) {
+  claim deck.count(dealt => dealt.hopes == Both { first, second })
+    == (if first.question == second.question { 0 } else { 1 })
 }
 
 test "your own hope never tells you which of its three endings is the agreement" {
   hope = Hope.all[each(0..9)]
   player = each(players.Player.first, players.Player.second)
   expect Set.of(
-    deck().filter(dealt => dealt.hopes.of(player) == hope).map(dealt => dealt.agreement)
+    deck.filter(dealt => dealt.hopes.of(player) == hope).map(dealt => dealt.agreement)
   ).size == 3
 }
 
-test "your own hope leaves four that your friend may hold, each as likely as the others" {
+test "your own hope leaves six that your friend may hold, each as likely as the others" {
   hope = Hope.all[each(0..9)]
   player = each(players.Player.first, players.Player.second)
-  friends = deck()
+  friends = deck
     .filter(dealt => dealt.hopes.of(player) == hope)
     .map(dealt => dealt.hopes.of(player.other()))
-  expect friends.size == 4 and Set.of(friends).size == 4
+  expect friends.size == 6 and Set.of(friends).size == 6
 }
 
-expect all_deals().size == 54 and deck().size == 36
+expect deck.size == 54
 expect Deal.for_hopes(Both { first: :leaves, second: :kept })?.agreement == 35
 expect Deal.for_hopes(Both { first: :leaves, second: :stays }) is none

@@ -50,7 +50,7 @@ test "the hopes can be turned over at the end, once, and no sooner" {
 }
 
 test "every deal can be won by legal moves, whichever event comes first" {
-  for dealt in deal.all_deals() {
+  for dealt in deal.deck {
     for first in map.exits(map.opening) {
       var game = Game { ..drawn_game(), dealt }
       for scene in map.route_between(first, dealt.agreement) {

@@ -1,4 +1,4 @@
-import ./deal { all_deals }
+import ./deal { deck }
 import ./players { Both }
 import ./story { Offer }
 
@@ -51,7 +51,7 @@ fn every_route() -> List<List<Scene>> {
 const all_routes = every_route()
 
 test "the review matches a search of every route" (deal_number: u8, picks: [(u8, u8); 6]) {
-  dealt = all_deals()[deal_number % 54]
+  dealt = deck[deal_number % 54]
   var told = Story()
   for (chosen_pick, refused_pick) in picks {
     var ways = exits(told.scene())

@@ -60,11 +60,10 @@ pub fn open_book(chosen: Book) { @book = chosen }
 pub fn deal_hopes() {
   claim last Game.new returned fresh and @playing == fresh
   claim before Game.new(dealt) {
-    last Random.below(count) returned place and count == deck().size and deck().get(place) == dealt
+    last Random.below(count) returned place and count == deck.size and deck.get(place) == dealt
   }
 
-  deals = deck()
-  @playing = Game(deals[Random.below(deals.size)])
+  @playing = Game(deck[Random.below(deck.size)])
   @picks = Picks {}
 }
 
