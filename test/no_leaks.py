@@ -38,9 +38,13 @@ def play(tab, is_played_out):
         yield from move(tab, f"choice {turn}", [turn % 2])
 
     yield from open_dialogs(tab)
-    for player in ["first", "second"]:
-        tab.click(f"fieldset.{player} button")
-        yield f"the {player} player's guess", None
+    for name in ["Ada", "Ben"]:
+        tab.click(text=f"{name}, make your guess")
+        tab.wait(1)
+        tab.click(text=f"I’m {name}. Show my guess")
+        tab.click(".choices button")
+        tab.click(text="Hide my guess")
+        yield f"the screen after {name}'s guess", None
 
 
 with open_tab() as tab:

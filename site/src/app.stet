@@ -8,8 +8,8 @@ import ./views/secrets { Drawing, PrivateLook }
 import ./views/telling { Telling }
 import ./views/top_bar { TopBar }
 
-// The saved form has both hopes, so nothing that draws may ask for it, even by way of a helper.
-// package.stet closes the other ways to a hope.
+// The saved form has both hopes and both guesses, so nothing that draws may ask for it, even by way
+// of a helper. package.stet closes the other ways to them.
 claim never uses Game.saved except [sitting.save]
 
 // Every new game comes from the one function that's proved to deal at random.
@@ -26,7 +26,7 @@ view Play(current: Game) {
   match current.stage() {
     :drawing => <Drawing current={current}/>
     :telling => <Telling told={current.story}/>
-    :guessing => <Guessing told={current.story}/>
+    :guessing => <Guessing current={current}/>
     :revealed => <Afterward current={current}/>
   }
   <PrivateLook current={current}/>
@@ -34,7 +34,7 @@ view Play(current: Game) {
 
 view Afterward(current: Game) {
   dealt = current.revealed_deal() else return
-  guesses = current.guesses else return
+  guesses = current.revealed_guesses() else return
 
   <Reveal ending={current.story.scene()} dealt={dealt} guesses={guesses}/>
   <LookingBack told={current.story} dealt={dealt}/>

@@ -208,8 +208,8 @@ test "until the hopes are turned over, the shared screen reads the same whatever
 test "the ending reveals each hope, whether it came true, and what the other guessed"
     with test_tabs {
   tab = finish_with_hopes("sold", "love")
-  tab.click(css("fieldset.first button", text: "A romance"))
-  tab.click(css("fieldset.second button", text: "Ines stays"))
+  guess(tab, "Ada", "A romance")
+  guess(tab, "Ben", "Ines stays")
   tab.click("Turn over the hopes")
   tab.reload()
   expect tab.texts(css(".hope-card .eyebrow")) == ["Ada hoped", "Ben hoped"]

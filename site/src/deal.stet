@@ -23,6 +23,19 @@ pub fn Deal.for_hopes(hopes: Both<Hope>) -> Deal? {
   Deal { hopes, agreement: try endings.first_where(ending => grants_both(ending, hopes)) }
 }
 
+// What a player with this hope may guess that their friend holds.
+pub fn partners(own: Hope) -> List<Hope> {
+  claim result.size == 6
+  claim every hope: Hope { result.has(hope) == (hope.question != own.question) }
+
+  Hope.all.filter(hope => hope.question != own.question)
+}
+
+pub proof fn the_right_guess_is_always_offered(dealt: Deal) {
+  claim partners(dealt.hopes.first).has(dealt.hopes.second)
+  claim partners(dealt.hopes.second).has(dealt.hopes.first)
+}
+
 // No deal is left out, since knowing which were would stand in for reading your friend.
 pub const deck: List<Deal> =
   Hope.all.flat_map(first => Hope.all.filter_map(second => Deal.for_hopes(Both { first, second })))

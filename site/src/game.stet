@@ -1,6 +1,6 @@
-// A story and its secret hopes. The deal is private to this file, and a view can only get at a hope
-// through `private_hope` or `revealed_deal`. The only other way out is the saved form, at the end,
-// which package.stet keeps from the views.
+// A story, its secret hopes, and the guesses at them. The deal and the guesses are private to this
+// file, and a view can only get at them through the methods named `private_` and `revealed_`. The
+// only other way out is the saved form, at the end, which package.stet keeps from the views.
 import json { Json }
 import ./deal { Deal }
 import ./hopes { Hope }
@@ -12,16 +12,19 @@ part secrecy
 
 pub type Stage = drawing | telling | guessing | revealed
 
+pub const no_guesses: Both<Hope?> = Both { first: none, second: none }
+
 pub type Game {
   dealt: Deal,
   pub readonly story: Story = Story(),
   pub readonly has_drawn: Both<Bool> = Both { first: false, second: false },
   // The player who has the screen to themselves, while the other looks away.
   pub readonly looking: Player? = none,
-  // What each player took the other's hope to be. This is none until the hopes are revealed.
-  pub readonly guesses: Both<Hope?>? = none,
+  // What each player takes the other's hope to be.
+  guesses: Both<Hope?> = no_guesses,
+  is_turned_over: Bool = false,
 }
-  claim if @guesses is not none { @story.is_over() }
+  claim @story.is_over() or (@guesses == no_guesses and not @is_turned_over)
   // Nothing happens in the story until both have a hope.
   claim (@has_drawn.first and @has_drawn.second) or @story == Story()
 
@@ -36,9 +39,9 @@ pub fn Game.new(dealt: Deal) -> Game {
 pub fn Game.stage(self) -> Stage {
   claim (result == :drawing) == not (@has_drawn.first and @has_drawn.second)
   claim (result is :guessing | :revealed) == (@story.turns.size == 6)
-  claim (result == :revealed) == (@guesses is not none)
+  claim (result == :revealed) == @is_turned_over
 
-  if @guesses is not none { return :revealed }
+  if @is_turned_over { return :revealed }
   if @story.is_over() { return :guessing }
   if @has_drawn.first and @has_drawn.second { :telling } else { :drawing }
 }
@@ -58,7 +61,26 @@ pub fn Game.revealed_deal(self) -> Deal? {
   claim if result is not none { map.is_ending(@story.scene()) }
   claim if @stage() == :revealed { result == @dealt }
 
-  if @guesses is none { none } else { @dealt }
+  if @is_turned_over { @dealt } else { none }
+}
+
+// The guess of the player who's looking.
+pub fn Game.private_guess(self) -> Hope? {
+  claim result == match @looking {
+    some(:first) => @guesses.first
+    some(:second) => @guesses.second
+    none => none
+  }
+
+  @guesses.of(try @looking)
+}
+
+pub fn Game.has_guessed(self, player: Player) -> Bool { @guesses.of(player) is not none }
+
+pub fn Game.revealed_guesses(self) -> Both<Hope?>? {
+  claim result == (if @stage() == :revealed { some(@guesses) } else { none })
+
+  if @is_turned_over { @guesses } else { none }
 }
 
 // Only one player can look at a time.
@@ -115,14 +137,29 @@ pub fn Game.pass(edit self, offer: Offer) -> Bool {
   @can_move() and @story.pass(offer)
 }
 
-pub fn Game.turn_over(edit self, guesses: Both<Hope?>) {
+// The guess is made by the player who's looking. Any hope is taken, since to refuse one for
+// answering their own question would say what that question is.
+pub fn Game.guess(edit self, hope: Hope) {
   claim identical(self, Game { ..old self, guesses: @guesses })
-  claim (@revealed_deal() is not none) == @story.is_over()
+  claim every player: Player {
+    if @stage() == :guessing and @looking == player {
+      @guesses.of(player) == hope
+    } else {
+      @guesses.of(player) == old @guesses.of(player)
+    }
+  }
 
   // Nobody can change a guess once they've seen the answer.
-  claim if @story.is_over() { @guesses == (old @guesses else guesses) }
+  claim if @revealed_deal() is not none { identical(self, old self) }
 
-  if @stage() == :guessing { @guesses = guesses }
+  if @stage() == :guessing and @looking is some(player) { @guesses.of(player) = hope }
+}
+
+pub fn Game.turn_over(edit self) {
+  claim identical(self, Game { ..old self, is_turned_over: @is_turned_over })
+  claim (@revealed_deal() is not none) == @story.is_over()
+
+  if @stage() == :guessing { @is_turned_over = true }
 }
 
 // A game is saved as its moves, and loaded by playing them again, so a saved game that breaks a
@@ -132,7 +169,9 @@ pub data SavedGame {
   has_drawn: Both<Bool>,
   turns: List<(Offer, Scene)>,
   offer: Offer?,
+  // These are the guesses once the hopes are turned over, and `hidden_guesses` are those before.
   guesses: Both<Hope?>?,
+  hidden_guesses: Both<Hope?>? = none,
 }
 
 SavedGame is Json
@@ -143,7 +182,8 @@ pub fn Game.saved(self) -> SavedGame {
     has_drawn: @has_drawn,
     turns: @story.turns.map(turn => (turn.received, turn.chosen)),
     offer: @story.offer,
-    guesses: @guesses,
+    guesses: @revealed_guesses(),
+    hidden_guesses: if @is_turned_over { none } else { @guesses },
   }
 }
 
@@ -167,12 +207,15 @@ pub fn SavedGame.load(self) -> Game? {
       and loaded.story.turns.size == @turns.size
       and (every i, turn in loaded.story.turns { (turn.received, turn.chosen) == @turns[i] })
       and loaded.story.offer == @offer
-      and loaded.guesses == (if loaded.story.is_over() { @guesses } else { none })
+      and loaded.is_turned_over == (loaded.story.is_over() and @guesses is not none)
+      and (if loaded.story.is_over() {
+        loaded.guesses == (@guesses else @hidden_guesses else no_guesses)
+      })
   }
 
   var loaded = Game { dealt: try Deal.for_hopes(@hopes), has_drawn: @has_drawn }
   for played, (received, chosen) in @turns {
-    invariant loaded.looking is none and loaded.guesses is none and loaded.story.offer is none
+    invariant loaded.looking is none and not loaded.is_turned_over and loaded.story.offer is none
     invariant loaded.story.turns.size == played
     invariant every i, turn in loaded.story.turns { (turn.received, turn.chosen) == @turns[i] }
 
@@ -180,7 +223,11 @@ pub fn SavedGame.load(self) -> Game? {
   }
 
   if @offer is some(offer) and not loaded.pass(offer) { return none }
-  if @guesses is some(guesses) { loaded.turn_over(guesses) }
+  if loaded.story.is_over() {
+    loaded.guesses = @guesses else @hidden_guesses else no_guesses
+    loaded.is_turned_over = @guesses is not none
+  }
+
   loaded
 }
 

@@ -1,4 +1,4 @@
-const no_guesses: Both<Hope?> = Both { first: none, second: none }
+import ./verdict { judge }
 
 fn new_game() -> Game {
   Game(Deal.for_hopes(Both { first: :leaves, second: :kept }) else panic("these make a deal"))
@@ -12,6 +12,12 @@ fn drawn_game() -> Game {
   }
 
   game
+}
+
+fn Game.guess_in_private(edit self, player: Player, hope: Hope) {
+  @look(player)
+  @guess(hope)
+  @hide()
 }
 
 test "the story waits until both have drawn, and each sees only their own hope" {
@@ -37,16 +43,21 @@ test "nobody can move while a hope is showing" {
 test "the hopes can be turned over at the end, once, and no sooner" {
   var game = drawn_game()
   while game.stage() == :telling {
-    game.turn_over(no_guesses)
-    expect game.revealed_deal() is none
+    game.guess_in_private(:first, :kept)
+    game.turn_over()
+    expect game.revealed_deal() is none and not game.has_guessed(:first)
     ways = map.exits(game.story.scene())
     expect game.pass(Offer { left: ways[0], right: ways[1] }) and game.choose(ways[0])
   }
 
   expect game.story.turns.size == 6 and game.revealed_deal() is none
-  game.turn_over(no_guesses)
-  game.turn_over(Both { first: :kept, second: :leaves })
-  expect game.revealed_deal()?.agreement == 35 and game.guesses == no_guesses
+  game.guess_in_private(:second, :love)
+  game.guess_in_private(:first, :sold)
+  expect game.private_guess() is none and game.revealed_guesses() is none
+  game.turn_over()
+  game.guess_in_private(:first, :kept)
+  expect game.revealed_deal()?.agreement == 35
+  expect game.revealed_guesses() == Both { first: :sold, second: :love }
 }
 
 test "every deal can be won by legal moves, whichever event comes first" {
@@ -61,6 +72,13 @@ test "every deal can be won by legal moves, whichever event comes first" {
       granted = map.leanings(game.story.scene())
       expect game.stage() == :guessing
       expect granted.has(dealt.hopes.first) and granted.has(dealt.hopes.second)
+      for player in Player.all {
+        game.guess_in_private(player, dealt.hopes.of(player.other()))
+      }
+
+      game.turn_over()
+      expect game.revealed_guesses() is some(guesses)
+        and judge(game.story.scene(), dealt.hopes, guesses) == :held_together
     }
   }
 }

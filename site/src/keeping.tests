@@ -23,7 +23,7 @@ test "a reload keeps half an offer" {
 
 test "a guess that's made before a reload still counts" {
   tab = steps.finish_with_hopes("sold", "love")
-  tab.click(css("fieldset.first button", text: "A romance"))
+  steps.guess(tab, "Ada", "A romance")
   tab.reload()
   tab.click("Turn over the hopes")
   expect tab.texts(css(".outcome .prose")) == ["It wasn’t to be.", "It came true. Ada guessed it."]
@@ -46,18 +46,20 @@ test "whichever control is used, on whichever screen, a reload changes nothing" 
 test "a new deal keeps no marked card or guess from the last one" {
   set_time_limit(120s)
   tab = open_tab("/")
-  (screen, pick) = each(
-    (Screen.offering, css(".event:first-child")),
-    (Screen.guessing, css("fieldset.first button", text: "A romance")),
-  )
+  screen = each(Screen.offering, Screen.guessing)
   resume(tab, saved_at(screen))
-  tab.click(pick)
-  expect tab.count(css("[aria-pressed=true]")) == 1
+  if screen == :guessing {
+    steps.guess(tab, "Ada", "A romance")
+  } else {
+    tab.click(css(".event:first-child"))
+  }
+
+  expect tab.count(css("[aria-pressed=true], .guessed")) == 1
   for button in ["New story", "Drop it", "Deal the hopes"] { tab.click(button) }
   for name in ["Ada", "Ben"] { _ = steps.draw(tab, name) }
   expect tab.count(css("[aria-pressed=true]")) == 0 and tab.count(css(".ending.bright")) == 9
   for (chosen, refused) in steps.wedding_story { steps.play(tab, chosen, refused) }
-  expect tab.count(css("[aria-pressed=true]")) == 0
+  expect tab.count(css("[aria-pressed=true], .guessed")) == 0
 }
 
 // A page test can't wake a page with Back, as test/going_back.py does. A write to local storage
@@ -69,6 +71,7 @@ test "a page that wakes on any screen shows what was saved last, and doesn't sav
   for screen in Screen.all {
     resume(tab, saved_at(screen, names: Both { first: "Cy", second: "Di" }, book: :circus))
     if screen is :offering | :choosing { tab.click(css(".event:last-child")) }
+    if screen == :guessing { steps.guess(tab, "Di", "A romance") }
     (saved, expected) = (tab.stored(:session, "sitting"), tab.screen())
 
     resume(tab, saved_at(left_on))

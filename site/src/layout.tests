@@ -14,11 +14,13 @@ test "a long name in the verdict fits a phone" {
   expect not tab.overflows_horizontally(css("html"))
 }
 
-test "the nine guesses fit the narrowest phone" {
+test "the six guesses fit the narrowest phone" {
   tab = open_tab("/")
   tab.resize(320, 568)
   resume(tab, saved_at(:guessing))
   expect not tab.overflows_horizontally(css("html"))
+  steps.open_guess(tab, "Ada")
+  expect not tab.overflows_horizontally(css("dialog, .secret"))
 }
 
 test "every screen and dialog fits a narrow window, even with the widest names" {
@@ -41,6 +43,11 @@ test "every screen and dialog fits a narrow window, even with the widest names" 
     wait(1s)
     expect not tab.overflows_horizontally(css("dialog, .secret"))
     tab.press("escape")
+    for player in ["{name} 1", "{name} 2"] {
+      steps.open_guess(tab, player)
+      expect not tab.overflows_horizontally(css("dialog, .secret"))
+      tab.press("escape")
+    }
   }
 }
 

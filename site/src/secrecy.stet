@@ -1,7 +1,7 @@
 // The proof that a game gives no hope away, even by a refusal or by how it moves on.
 part of game
 
-pub type Move = look(Player) | hide | choose(Scene) | pass(Offer) | turn_over(Both<Hope?>)
+pub type Move = look(Player) | hide | choose(Scene) | pass(Offer) | guess(Hope) | turn_over
 
 fn Game.make(edit self, move: Move) -> Bool {
   match move {
@@ -9,7 +9,8 @@ fn Game.make(edit self, move: Move) -> Bool {
     :hide => @hide()
     :choose(scene) => return @choose(scene)
     :pass(offer) => return @pass(offer)
-    :turn_over(guesses) => @turn_over(guesses)
+    :guess(hope) => @guess(hope)
+    :turn_over => @turn_over()
   }
 
   true
@@ -27,7 +28,7 @@ pub fn hides_the_deal(take game: Game, other_deal: Deal, move: Move) -> Bool {
   // The only things that may tell them apart are your own hope, and the reveal after turn six.
   may_see_difference =
     game.looking is some(player) and game.dealt.hopes.of(player) != other_deal.hopes.of(player)
-  is_revealed = game.story.turns.size == 6 and game.guesses is not none
+  is_revealed = game.story.turns.size == 6 and game.is_turned_over
   (may_see_difference or twin.private_hope() == game.private_hope())
     and (is_revealed or twin.revealed_deal() == game.revealed_deal())
 }

@@ -2,19 +2,15 @@
 import json { Json }
 import storage
 import ./deal { deck }
-import ./game { Game, SavedGame }
+import ./game { Game, SavedGame, no_guesses }
 import ./hopes { Hope }
 import ./map { Scene }
 import ./players { Both, Player }
 import ./shelf { Book }
 import ./story { Offer }
 
-// What's been picked on the shared screen, but not yet played.
-pub data Picks {
-  cards: List<Scene> = [],
-  guesses: Both<Hope?> = Both { first: none, second: none },
-}
-
+// Only an older save has `guesses` here, from when they were marked on the shared screen.
+data Picks { cards: List<Scene> = [], guesses: Both<Hope?> = no_guesses }
 Picks is Json
 
 data Saved {
@@ -26,28 +22,36 @@ data Saved {
 
 Saved is Json
 
+fn Saved.load(self) -> Game? {
+  saved = try @playing
+  SavedGame { ..saved, hidden_guesses: saved.hidden_guesses else @picks.guesses }.load()
+}
+
 // Each tab keeps its own game, so one tab can never move another's. A duplicated tab gets a copy.
 live store = storage.slot("sitting", Saved {}, area: :session, on.outside_change: catch_up())
 
 pub var names = @store.value.names
 pub var book = @store.value.book
-pub var playing: Game? = @store.value.playing?.load()
-pub var picks = @store.value.picks
+pub var playing: Game? = @store.value.load()
+
+// The cards that are marked on the shared screen, but not yet played.
+pub var marked = @store.value.picks.cards
 
 pub live words = @book.tale()
 
 task save {
-  restart on @names, @book, @playing, @picks
+  restart on @names, @book, @playing, @marked
 
-  @store.set(Saved { names: @names, book: @book, playing: @playing?.saved(), picks: @picks })
+  picks = Picks { cards: @marked }
+  @store.set(Saved { names: @names, book: @book, playing: @playing?.saved(), picks })
 }
 
 // Back can wake this page after a later visit, in the same tab, has played on.
 fn catch_up() {
   @names = @store.value.names
   @book = @store.value.book
-  @playing = @store.value.playing?.load()
-  @picks = @store.value.picks
+  @playing = @store.value.load()
+  @marked = @store.value.picks.cards
 }
 
 pub fn name_of(player: Player) -> Text { players.shown_name(@names, player) }
@@ -64,7 +68,7 @@ pub fn deal_hopes() {
   }
 
   @playing = Game(deck[Random.below(deck.size)])
-  @picks = Picks {}
+  @marked = []
 }
 
 // The players change seats, so that the other one has the last word.
@@ -88,22 +92,19 @@ pub fn hide() { change(current => current.hide()) }
 
 // Marking one card too many lets go of the earliest.
 pub fn toggle_card(scene: Scene, needed: Int) {
-  if @picks.cards.has(scene) { return @picks.cards.retain(other => other != scene) }
-  if @picks.cards.size == needed { _ = @picks.cards.remove(0) }
-  @picks.cards.push(scene)
+  if @marked.has(scene) { return @marked.retain(other => other != scene) }
+  if @marked.size == needed { _ = @marked.remove(0) }
+  @marked.push(scene)
 }
 
 pub fn play_cards() {
-  match replace(edit @picks.cards, []).sorted() {
+  match replace(edit @marked, []).sorted() {
     [scene] => change(current => _ = current.choose(scene))
     [left, right] => change(current => _ = current.pass(Offer { left, right }))
     else => {}
   }
 }
 
-pub fn guess(player: Player, hope: Hope?) { @picks.guesses.of(player) = hope }
+pub fn guess(hope: Hope) { change(current => current.guess(hope)) }
 
-pub fn turn_over() {
-  guesses = @picks.guesses
-  change(current => current.turn_over(guesses))
-}
+pub fn turn_over() { change(current => current.turn_over()) }

@@ -139,7 +139,14 @@ pub fn finish_with_hopes(adas: Str, bens: Str) -> BrowserTab {
   tab
 }
 
+pub fn open_guess(tab: BrowserTab, name: Str) {
+  tab.click(css(".guessers button", showing: name))
+  wait(1s)
+  tab.click("I’m {name}. Show my guess")
+}
+
 pub fn guess(tab: BrowserTab, name: Str, label: Str) {
-  seat = if name == "Ada" { "first" } else { "second" }
-  tab.click(css("fieldset.{seat} button", text: label))
+  open_guess(tab, name)
+  tab.click(label)
+  tab.click("Hide my guess")
 }

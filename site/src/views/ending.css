@@ -10,29 +10,26 @@ h2 { font-size: clamp(1.9rem, 4vw, 2.6rem); line-height: 1.1; scroll-margin-top:
 .last-words { display: grid; gap: 0.8rem; align-content: center }
 .last-words .prose { font-size: 1.3rem }
 
-fieldset {
+.guessers {
   display: grid;
-  grid-template-columns: repeat(3, 1fr);
-  gap: 0.25rem;
-  margin: 0;
-  padding: 0;
-  border: 0;
+  grid-column: 1 / -1;
+  grid-template-columns: repeat(2, minmax(0, 17rem));
+  gap: 1rem;
+  justify-content: center;
 }
 
-legend { margin-bottom: 0.5rem; font: 1.35rem var(--serif) }
-
-fieldset button {
-  display: grid;
-  place-items: center;
-  padding: 0.55rem 0;
-  border: 2px solid transparent;
-  border-radius: 0.6rem;
+.guessers button {
+  padding: 1.3rem 0.7rem;
+  border: 6px double var(--player);
+  border-radius: 1.1rem;
   background: var(--cloth);
+  color: var(--player);
+  font: 1.15rem var(--serif);
+  text-align: center;
+  white-space: normal;
 }
 
-fieldset :global(.hope-tag) { white-space: normal; overflow-wrap: normal }
-fieldset button:hover { border-color: var(--seam) }
-fieldset button[aria-pressed="true"] { border-color: var(--player); background: var(--seam) }
+.guessers .guessed { border-color: var(--seam); color: var(--faint) }
 .go { grid-column: 1 / -1; justify-self: center }
 
 .reveal { text-align: center }

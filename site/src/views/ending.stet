@@ -1,16 +1,18 @@
 // The end of the story: a guess at each other's hope, and then the cards are turned over.
 import ../deal { Deal }
+import ../game { Game }
 import ../hopes { Hope }
 import ../map { Scene }
 import ../players { Both, Player }
 import ../sitting { name_of }
-import ../story { Story }
 import ../verdict { Verdict, judge }
 import ./cradle { Cradle }
-import ./secrets { HopeCard }
-import ./tags { HopeTag, Leanings }
+import ./secrets { HopeCard, ask_to_look }
+import ./tags { Leanings }
 
-pub view Guessing(told: Story) {
+pub view Guessing(current: Game) {
+  told = current.story
+
   <div class="finale">
     <Cradle words={sitting.words} path={told.path()}/>
     <div class="last-words">
@@ -19,24 +21,22 @@ pub view Guessing(told: Story) {
       <p class="prose">{sitting.words.events[told.scene()].text}</p>
       <Leanings scene={told.scene()}/>
     </div>
-    for player in Player.all {
-      <fieldset class={player.name}>
-        <legend>
-          <span class="who">{name_of(player)}</span>
-          ", what was {name_of(player.other())} hoping for?"
-        </legend>
-        for hope in Hope.all {
-          is_guess = sitting.picks.guesses.of(player) == hope
-          <button
-            class="plain"
-            aria-pressed={is_guess}
-            on.click={sitting.guess(player, if is_guess { none } else { hope })}
-          >
-            <HopeTag hope={hope}/>
-          </button>
-        }
-      </fieldset>
-    }
+    <div class="guessers">
+      for player in Player.all {
+        has_guessed = current.has_guessed(player)
+        <button
+          class="plain {player.name}"
+          class.guessed={has_guessed}
+          on.click={ask_to_look(player, :guess)}
+        >
+          if has_guessed {
+            "{name_of(player)} has guessed"
+          } else {
+            "{name_of(player)}, make your guess"
+          }
+        </button>
+      }
+    </div>
     <button class="go" on.click={sitting.turn_over()}>"Turn over the hopes"</button>
   </div>
 }

@@ -49,7 +49,7 @@ h2 { font-size: 2.1rem; line-height: 1.15 }
 .private { width: 33rem; border: 1px solid var(--player); background: var(--cloth) }
 .private::backdrop { background: #171d2ee8 }
 
-/* The pointer is still on "Hide my hope" when the friend looks back, so the hope mustn't move it. */
+/* The pointer is still on the closing button when the friend looks back, so no secret may move it. */
 .shown {
   display: grid;
   grid-template-rows: minmax(0, 1fr) auto;
@@ -63,6 +63,28 @@ h2 { font-size: 2.1rem; line-height: 1.15 }
 @media (width < 30rem) {
   .shown { height: min(37rem, 100dvh - 6rem) }
 }
+
+.guess { display: grid; gap: 1.2rem; align-content: start; width: 100% }
+
+/* There's a column for each of the two questions. */
+.choices {
+  display: grid;
+  grid-template: repeat(3, auto) / 1fr 1fr;
+  grid-auto-flow: column;
+  gap: 0.5rem;
+}
+
+.choices button {
+  display: grid;
+  place-items: center;
+  padding: 0.9rem 0;
+  border: 2px solid var(--seam);
+  border-radius: 0.6rem;
+}
+
+.choices :global(.hope-tag) { white-space: normal; overflow-wrap: normal }
+.choices button:hover { border-color: var(--faint) }
+.choices button[aria-pressed="true"] { border-color: var(--player); background: var(--seam) }
 
 .hope-card {
   align-content: center;

@@ -1,5 +1,6 @@
-// Drawing a hope, and looking at it again, while the other player looks away.
+// The private cards, a hope and a guess, which are shown while the other player looks away.
 import widgets/dialog
+import ../deal { partners }
 import ../game { Game }
 import ../hopes { Hope }
 import ../map
@@ -7,17 +8,20 @@ import ../players { Player }
 import ../sitting { name_of }
 import ./tags { HopeTag, Leanings }
 
-// The button that shows a hope waits this long, so that a double click can't land on it.
+// The button that shows a card waits this long, so that a double click can't land on it.
 const time_to_look_away = 800ms
 const longest_look = 30s
 
-// The player who has asked to see their hope.
-var asking: Player? = none
+pub type Card = hope | guess
 
-// A hope that's showing belongs to the player whose friend was told to look away.
-tested claim sitting.playing?.looking is none or sitting.playing?.looking == @asking
+data Request { player: Player, card: Card }
 
-pub fn ask_to_look(player: Player) { @asking = player }
+var asking: Request? = none
+
+// A card that's showing belongs to the player whose friend was told to look away.
+tested claim sitting.playing?.looking is none or sitting.playing?.looking == @asking?.player
+
+pub fn ask_to_look(player: Player, card: Card) { @asking = Request { player, card } }
 
 fn put_away() {
   sitting.hide()
@@ -35,7 +39,7 @@ pub view Drawing(current: Game) {
         <button
           class="plain back {player.name}"
           class.drawn={has_drawn}
-          on.click={ask_to_look(player)}
+          on.click={ask_to_look(player, :hope)}
         >
           <svg viewBox="0 0 120 150" aria-hidden="true">
             <path d="M 20 12 H 100 L 20 96 L 60 138 L 100 96 L 20 12 V 138 L 100 54 L 60 12 L 20 54 L 100 138 V 12 M 20 138 H 100"/>
@@ -53,22 +57,27 @@ pub view Drawing(current: Game) {
 }
 
 pub view PrivateLook(current: Game) {
-  player = @asking else return
+  Request { player, card } = @asking else return
 
   <dialog.Dialog
     class="private {player.name}"
-    aria-label="{name_of(player)}’s hope"
+    aria-label="{name_of(player)}’s {card.name}"
     on.close={put_away()}
   >
     if current.private_hope() is some(hope) {
-      <ShownHope hope={hope}/>
+      <ShownCard card={card}>
+        match card {
+          :hope => <OwnHope hope={hope}/>
+          :guess => <Guess friend={player.other()} own={hope} guessed={current.private_guess()}/>
+        }
+      </ShownCard>
     } else {
-      <Warning player={player}/>
+      <Warning player={player} card={card}/>
     }
   </dialog.Dialog>
 }
 
-view Warning(player: Player) {
+view Warning(player: Player, card: Card) {
   var is_ready = false
 
   task get_ready {
@@ -86,14 +95,14 @@ view Warning(player: Player) {
     <h2>"{name_of(player.other())}, look away"</h2>
     <p class="aside">"The next card is for {name_of(player)} alone."</p>
     <button class="go" disabled={not @is_ready} on.click={sitting.look(player)}>
-      "I’m {name_of(player)}. Show my hope"
+      "I’m {name_of(player)}. Show my {card.name}"
     </button>
     <button class="ghost" on.click={put_away()}>"Not now"</button>
   </div>
 }
 
-// A hope that's left on the screen is put away, since anyone might come back to it.
-view ShownHope(hope: Hope) {
+// A card that's left on the screen is put away, since anyone might come back to it.
+view ShownCard(card: Card, children: view()) {
   task hide_in_time {
     await sleep(longest_look)
     put_away()
@@ -105,18 +114,40 @@ view ShownHope(hope: Hope) {
   }
 
   <div class="shown">
-    <div class="secret" tabindex="0" autofocus>
-      <HopeCard heading="Your secret hope" hope={hope}/>
-      <p class="aside">
-        "These three endings grant it. Just one of them grants your friend’s hope too."
-      </p>
-      <ul class="granting">
-        for ending in map.endings.filter(ending => map.grants(ending, hope)) {
-          <li><cite>{sitting.words.title_of(ending)}</cite><Leanings scene={ending}/></li>
-        }
-      </ul>
+    <div class="secret" tabindex="0" autofocus>children()</div>
+    <button class="go" on.click={put_away()}>"Hide my {card.name}"</button>
+  </div>
+}
+
+view OwnHope(hope: Hope) {
+  <HopeCard heading="Your secret hope" hope={hope}/>
+  <p class="aside">
+    "These three endings grant it. Just one of them grants your friend’s hope too."
+  </p>
+  <ul class="granting">
+    for ending in map.endings.filter(ending => map.grants(ending, hope)) {
+      <li><cite>{sitting.words.title_of(ending)}</cite><Leanings scene={ending}/></li>
+    }
+  </ul>
+}
+
+view Guess(friend: Player, own: Hope, guessed: Hope?) {
+  <div class="guess">
+    <h2 id="guess-question">"What was {name_of(friend)} hoping for?"</h2>
+    <div class="choices" role="group" aria-labelledby="guess-question">
+      for hope in partners(own) {
+        <button class="plain" aria-pressed={guessed == hope} on.click={sitting.guess(hope)}>
+          <HopeTag hope={hope}/>
+        </button>
+      }
     </div>
-    <button class="go" on.click={put_away()}>"Hide my hope"</button>
+    <p class="aside">
+      if guessed is some(hope) {
+        "Your guess is “{sitting.words.label(hope)}”. You can change it until the hopes are turned over."
+      } else {
+        "It’s one of these six, since it answers a different question from yours."
+      }
+    </p>
   </div>
 }
 

@@ -12,7 +12,7 @@ import ./tags { HopeTag }
 const letters = ["A", "B", "C", "D"]
 
 pub view Telling(told: Story) {
-  live marked = sitting.picks.cards
+  live marked = sitting.marked
   live is_choosing = told.offer is not none
   live needed = if @is_choosing { 1 } else { 2 }
   live options = told.options()

@@ -36,7 +36,7 @@ pub view TopBar(stage: Stage, told: Story) {
     if stage is :telling | :guessing {
       <div class="hopes">
         for player in Player.all {
-          <button class="ghost who {player.name}" on.click={ask_to_look(player)}>
+          <button class="ghost who {player.name}" on.click={ask_to_look(player, :hope)}>
             <Icon name={icons.eye}/>"{name_of(player)}’s hope"
           </button>
         }

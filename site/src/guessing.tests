@@ -1,0 +1,96 @@
+// The private card on which each player guesses the other's hope.
+import test_tabs { BrowserTab, css, open_tab, wait }
+import ./players { Both }
+import ./steps { guess, open_guess, resume, saved_at }
+
+with test_tabs
+
+// The wedding has been played. Ada hopes that Ines leaves, and Ben that the house is kept.
+fn after_the_wedding() -> BrowserTab {
+  tab = open_tab("/")
+  resume(tab, saved_at(:guessing, hopes: Both { first: :leaves, second: :kept }))
+  tab
+}
+
+test "each player's card offers the six hopes that answer the other two questions" {
+  tab = after_the_wedding()
+  open_guess(tab, "Ben")
+  expect tab.texts(css("dialog h2")) == ["What was Ada hoping for?"]
+  expect tab.texts(css(".choices button"))
+    == ["Ines leaves", "Ines stays", "Ines returns", "A romance", "A friendship", "A farewell"]
+  tab.click("Hide my guess")
+  open_guess(tab, "Ada")
+  expect tab.texts(css(".choices button"))
+    == ["House kept", "House sold", "House shared", "A romance", "A friendship", "A farewell"]
+}
+
+test "every guess begins by telling the friend to look away, and gives them time to" {
+  tab = after_the_wedding()
+  for (button, name, friend) in [
+    ("Ben, make your guess", "Ben", "Ada"),
+    ("Ada, make your guess", "Ada", "Ben"),
+    ("Ada has guessed", "Ada", "Ben"),
+  ] {
+    tab.click(button)
+    wait(500ms)
+    expect tab.is_visible("{friend}, look away") and tab.is_disabled("I’m {name}. Show my guess")
+    wait(1m)
+    expect tab.count(css(".choices")) == 0
+    tab.click("I’m {name}. Show my guess")
+    tab.click("A romance")
+    tab.click("Hide my guess")
+  }
+}
+
+test "a guess that's left showing is put away, and kept" {
+  tab = after_the_wedding()
+  open_guess(tab, "Ada")
+  wait(20s)
+  tab.click("A farewell")
+  expect tab.count(css(".choices")) == 1
+  match each(0..4) {
+    0 => tab.press("escape")
+    1 => wait(10s)
+    2 => tab.reload()
+    else => {
+      tab.hide()
+      tab.show()
+    }
+  }
+
+  expect tab.count(css("dialog")) == 0 and not tab.screen().contains("A farewell")
+  open_guess(tab, "Ben")
+  expect tab.count(css("[aria-pressed=true]")) == 0
+  tab.click("Hide my guess")
+  open_guess(tab, "Ada")
+  expect tab.texts(css("[aria-pressed=true]")) == ["A farewell"]
+}
+
+test "a guess stays hidden through a reload, and can be changed" {
+  (tab, twin) = (after_the_wedding(), after_the_wedding())
+  guess(tab, "Ada", "A romance")
+  guess(twin, "Ada", "House sold")
+  for _ in 0..2 {
+    expect tab.screen() == twin.screen() and tab.count(css("dialog")) == 0
+    expect tab.texts(css(".guessers button")) == ["Ada has guessed", "Ben, make your guess"]
+    for one in [tab, twin] { one.reload() }
+  }
+
+  open_guess(tab, "Ada")
+  expect tab.texts(css("[aria-pressed=true]")) == ["A romance"]
+  tab.click("House kept")
+  expect tab.texts(css("[aria-pressed=true]")) == ["House kept"]
+  tab.click("Hide my guess")
+  guess(tab, "Ben", "Ines leaves")
+  tab.click("Turn over the hopes")
+  expect tab.texts(css(".reveal h2")) == ["You held it together"]
+}
+
+test "a double click on the way into the card doesn't change a guess" {
+  tab = after_the_wedding()
+  guess(tab, "Ada", "House kept")
+  tab.click("Ada has guessed")
+  wait(1s)
+  tab.double_click("I’m Ada. Show my guess")
+  expect tab.texts(css("[aria-pressed=true]")) == ["House kept"]
+}
