@@ -2,8 +2,8 @@ import test_tabs { BrowserTab, css, open_tab, wait }
 import ./hopes { Hope }
 import ./players { Both }
 import ./steps {
-  begin_story, begin_with_hopes, draw, finish_with_hopes, guess, mark, offer, play,
-  reload_unchanged, show_hope, sit_down,
+  begin_story, begin_with_hopes, draw, finish_with_hopes, guess, guess_and_turn_over, mark, offer,
+  play, reload_unchanged, show_hope, sit_down,
 }
 
 test "the opening's relationships are strung between four hands" with test_tabs {
@@ -175,7 +175,7 @@ test "a reload after every move changes nothing, and each player ends with the h
     reload_unchanged(tab)
   }
 
-  tab.click("Turn over the hopes")
+  guess_and_turn_over(tab)
   reload_unchanged(tab)
   expect tab.texts(css(".wish")) == [adas, bens]
 }
@@ -201,7 +201,7 @@ test "until the hopes are turned over, the shared screen reads the same whatever
     for tab in [one, other] { tab.click("Close") }
   }
 
-  for tab in [one, other] { tab.click("Turn over the hopes") }
+  for tab in [one, other] { guess_and_turn_over(tab) }
   expect one.screen() != other.screen()
 }
 
@@ -284,7 +284,7 @@ test "the review names the last open turn, the move that lost it, and the way no
     ),
   )
   tab = finish_with_hopes(adas, bens)
-  tab.click("Turn over the hopes")
+  guess_and_turn_over(tab)
   expect tab.texts(css(".review h2"))
     == ["Turn {turn} was the last when both hopes could still come true"]
   expect tab.texts(css(".ringed")) == ["{turn}"]
@@ -294,7 +294,7 @@ test "the review names the last open turn, the move that lost it, and the way no
 
 test "the review's map draws the missed step, and circles the agreement" with test_tabs {
   tab = finish_with_hopes("leaves", "sold")
-  tab.click("Turn over the hopes")
+  guess_and_turn_over(tab)
 
   // The fork is straight up at 175, and the agreement is a ninth of a turn on, at 208.
   expect tab.attribute(css(".missed"), "d") == "M 0.0 -175.0 L 133.7 -159.3"
@@ -306,7 +306,7 @@ test "the review's map draws the missed step, and circles the agreement" with te
 
 test "a story that grants both hopes has missed nothing" with test_tabs {
   tab = finish_with_hopes("leaves", "kept")
-  tab.click("Turn over the hopes")
+  guess_and_turn_over(tab)
   expect tab.is_visible("Both hopes stayed in reach right up to turn 6")
   expect tab.has_text(css(".cause"), "no agreement was missed")
     and tab.count(css(".nearly, .missed")) == 0
@@ -360,7 +360,7 @@ test "dropping a story asks first, and keeps the names" with test_tabs {
 
 test "dealing again starts afresh, with the seats swapped" with test_tabs {
   tab = finish_with_hopes("leaves", "kept")
-  tab.click("Turn over the hopes")
+  guess_and_turn_over(tab)
   tab.click("Swap seats and deal again")
   expect tab.count(css(".wish")) == 0
   _ = draw(tab, "Ada")
@@ -430,12 +430,9 @@ test "every screen fits a small phone, and each new prompt is scrolled into view
     expect 0.0 <= tab.bounding_box(css("h2:focus")).y < 640.0
   }
 
-  for button in [
-    "Turn over the hopes",
-    "Back to the tales",
-    "Deal the hopes",
-    "Ada, draw your hope",
-  ] {
+  expect not tab.overflows_horizontally(css("html"))
+  guess_and_turn_over(tab)
+  for button in ["Back to the tales", "Deal the hopes", "Ada, draw your hope"] {
     expect not tab.overflows_horizontally(css("html"))
     tab.click(button)
   }
@@ -460,7 +457,7 @@ test "a hope's card lists the three endings that grant it" with test_tabs {
 test "the last screen tells the real ending and the missed one, each with its own beads"
     with test_tabs {
   tab = finish_with_hopes("returns", "shared")
-  tab.click("Turn over the hopes")
+  guess_and_turn_over(tab)
   expect tab.has_text(css(".nearly .prose"), "They have kept her a peg.")
   expect tab.has_text(css(".journal section:last-child .prose"), "The roof has not leaked since.")
   for hope in ["leaves", "kept", "love", "returns", "shared", "farewell"] {
@@ -477,7 +474,7 @@ test "the review says what the key bead means, even if the story never leaned th
   play(tab, "The other debts", "The blue dress")
   play(tab, "A stone from the step", "Forty keys")
   play(tab, "Room on the sofa", "The open door")
-  tab.click("Turn over the hopes")
+  guess_and_turn_over(tab)
   expect tab.texts(css(".hope-tag")).has("House kept")
 }
 

@@ -75,7 +75,11 @@ pub fn Game.private_guess(self) -> Hope? {
   @guesses.of(try @looking)
 }
 
-pub fn Game.has_guessed(self, player: Player) -> Bool { @guesses.of(player) is not none }
+pub fn Game.yet_to_guess(self) -> List<Player> {
+  claim every player: Player { result.has(player) == (@guesses.of(player) is none) }
+
+  Player.all.filter(player => @guesses.of(player) is none)
+}
 
 pub fn Game.revealed_guesses(self) -> Both<Hope?>? {
   claim result == (if @stage() == :revealed { some(@guesses) } else { none })
@@ -157,9 +161,10 @@ pub fn Game.guess(edit self, hope: Hope) {
 
 pub fn Game.turn_over(edit self) {
   claim identical(self, Game { ..old self, is_turned_over: @is_turned_over })
-  claim (@revealed_deal() is not none) == @story.is_over()
+  claim (@revealed_deal() is not none)
+    == (old @is_turned_over or (@guesses.first is not none and @guesses.second is not none))
 
-  if @stage() == :guessing { @is_turned_over = true }
+  if @yet_to_guess().is_empty() { @is_turned_over = true }
 }
 
 // A game is saved as its moves, and loaded by playing them again, so a saved game that breaks a
@@ -223,6 +228,8 @@ pub fn SavedGame.load(self) -> Game? {
   }
 
   if @offer is some(offer) and not loaded.pass(offer) { return none }
+
+  // An older save may have been turned over with a guess missing, which `turn_over` would refuse.
   if loaded.story.is_over() {
     loaded.guesses = @guesses else @hidden_guesses else no_guesses
     loaded.is_turned_over = @guesses is not none

@@ -40,18 +40,21 @@ test "nobody can move while a hope is showing" {
   expect not game.choose(1)
 }
 
-test "the hopes can be turned over at the end, once, and no sooner" {
+test "the hopes can be turned over once both have guessed at the end, and no sooner" {
   var game = drawn_game()
   while game.stage() == :telling {
     game.guess_in_private(:first, :kept)
     game.turn_over()
-    expect game.revealed_deal() is none and not game.has_guessed(:first)
+    expect game.revealed_deal() is none and game.yet_to_guess() == [:first, :second]
     ways = map.exits(game.story.scene())
     expect game.pass(Offer { left: ways[0], right: ways[1] }) and game.choose(ways[0])
   }
 
   expect game.story.turns.size == 6 and game.revealed_deal() is none
+  game.turn_over()
   game.guess_in_private(:second, :love)
+  game.turn_over()
+  expect game.revealed_deal() is none and game.yet_to_guess() == [:first]
   game.guess_in_private(:first, :sold)
   expect game.private_guess() is none and game.revealed_guesses() is none
   game.turn_over()

@@ -73,6 +73,7 @@ test "a guess stays hidden through a reload, and can be changed" {
   for _ in 0..2 {
     expect tab.screen() == twin.screen() and tab.count(css("dialog")) == 0
     expect tab.texts(css(".guessers button")) == ["Ada has guessed", "Ben, make your guess"]
+    expect tab.is_visible("Ben has yet to guess.") and tab.is_disabled("Turn over the hopes")
     for one in [tab, twin] { one.reload() }
   }
 
@@ -86,11 +87,27 @@ test "a guess stays hidden through a reload, and can be changed" {
   expect tab.texts(css(".reveal h2")) == ["You held it together"]
 }
 
-test "a double click on the way into the card doesn't change a guess" {
+test "the hopes wait for both guesses, in either order, and the screen says for whose" {
+  (earlier, later) = each(("Ada", "Ben"), ("Ben", "Ada"))
+  tab = after_the_wedding()
+  open_guess(tab, earlier)
+  tab.click("Hide my guess")
+  expect tab.is_visible("Ada and Ben have yet to guess.") and tab.is_disabled("Turn over the hopes")
+  guess(tab, earlier, "A romance")
+  expect tab.is_visible("{later} has yet to guess.") and tab.is_disabled("Turn over the hopes")
+  guess(tab, later, "A romance")
+  expect not tab.screen().contains("yet to guess") and not tab.is_disabled("Turn over the hopes")
+}
+
+test "a double click into the card changes no guess, and one out of it turns nothing over" {
   tab = after_the_wedding()
   guess(tab, "Ada", "House kept")
+  guess(tab, "Ben", "Ines leaves")
   tab.click("Ada has guessed")
   wait(1s)
   tab.double_click("I’m Ada. Show my guess")
   expect tab.texts(css("[aria-pressed=true]")) == ["House kept"]
+  wait(1s)
+  tab.double_click("Hide my guess")
+  expect tab.count(css("dialog")) == 0 and tab.is_visible("Turn over the hopes")
 }

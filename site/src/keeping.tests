@@ -25,8 +25,11 @@ test "a guess that's made before a reload still counts" {
   tab = steps.finish_with_hopes("sold", "love")
   steps.guess(tab, "Ada", "A romance")
   tab.reload()
+  steps.guess(tab, "Ben", "Ines stays")
+  tab.reload()
   tab.click("Turn over the hopes")
-  expect tab.texts(css(".outcome .prose")) == ["It wasn’t to be.", "It came true. Ada guessed it."]
+  expect tab.texts(css(".outcome .prose"))
+    == ["It wasn’t to be. Ben guessed “Ines stays”.", "It came true. Ada guessed it."]
 }
 
 // The controls are found by Tab, so one that's added later is tried too.

@@ -95,7 +95,7 @@ test "every way to another screen gives its heading the focus, and brings it int
     (:home, ["Deal the hopes"]),
     (:drawing, ["Ben, draw your hope", "I’m Ben. Show my hope", "Hide my hope"]),
     (:choosing, ["New story", "Drop it"]),
-    (:guessing, ["Turn over the hopes"]),
+    (:guessed, ["Turn over the hopes"]),
     (:revealed, ["Swap seats and deal again"]),
     (:revealed, ["Back to the tales"]),
     (:revealed, ["New story"]),

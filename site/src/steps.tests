@@ -65,6 +65,7 @@ pub table Screen | turns_played: Int {
   offering       | 2
   choosing       | 3
   guessing       | 6
+  guessed        | 6
   revealed       | 6
 }
 
@@ -85,12 +86,14 @@ pub fn saved_at(
   hopes: Both<Hope> = Both { first: :stays, second: :kept },
   book: Book = :tern_point,
 ) -> Text {
+  guesses: Both<Hope?> = Both { first: :love, second: :sold }
   game = SavedGame {
     hopes,
     has_drawn: Both { first: true, second: screen != :drawing },
     turns: wedding_turns[..screen.turns_played],
     offer: if screen == :choosing { wedding_turns[screen.turns_played].0 } else { none },
-    guesses: if screen == :revealed { Both { first: :love, second: :sold } } else { none },
+    guesses: if screen == :revealed { guesses } else { none },
+    hidden_guesses: if screen == :guessed { guesses } else { none },
   }
 
   json.encode(Stored { names, book, playing: if screen == :home { none } else { game } })
@@ -149,4 +152,15 @@ pub fn guess(tab: BrowserTab, name: Str, label: Str) {
   open_guess(tab, name)
   tab.click(label)
   tab.click("Hide my guess")
+}
+
+// For a test that doesn't mind what's guessed.
+pub fn guess_and_turn_over(tab: BrowserTab) {
+  for name in ["Ada", "Ben"] {
+    open_guess(tab, name)
+    tab.click(css(".choices button:first-child"))
+    tab.click("Hide my guess")
+  }
+
+  tab.click("Turn over the hopes")
 }

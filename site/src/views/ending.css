@@ -30,7 +30,7 @@ h2 { font-size: clamp(1.9rem, 4vw, 2.6rem); line-height: 1.1; scroll-margin-top:
 }
 
 .guessers .guessed { border-color: var(--seam); color: var(--faint) }
-.go { grid-column: 1 / -1; justify-self: center }
+.awaited, .go { grid-column: 1 / -1; justify-self: center; text-align: center }
 
 .reveal { text-align: center }
 .reveal h2 { grid-column: 1 / -1 }

@@ -12,6 +12,7 @@ import ./tags { Leanings }
 
 pub view Guessing(current: Game) {
   told = current.story
+  awaited = current.yet_to_guess()
 
   <div class="finale">
     <Cradle words={sitting.words} path={told.path()}/>
@@ -23,7 +24,7 @@ pub view Guessing(current: Game) {
     </div>
     <div class="guessers">
       for player in Player.all {
-        has_guessed = current.has_guessed(player)
+        has_guessed = not awaited.has(player)
         <button
           class="plain {player.name}"
           class.guessed={has_guessed}
@@ -37,7 +38,16 @@ pub view Guessing(current: Game) {
         </button>
       }
     </div>
-    <button class="go" on.click={sitting.turn_over()}>"Turn over the hopes"</button>
+    <p class="aside awaited" role="status">
+      match awaited {
+        [] => "You have both guessed. To change a guess, open your card again."
+        [player] => "{name_of(player)} has yet to guess."
+        else => "{name_of(:first)} and {name_of(:second)} have yet to guess."
+      }
+    </p>
+    <button class="go" disabled={not awaited.is_empty()} on.click={sitting.turn_over()}>
+      "Turn over the hopes"
+    </button>
   </div>
 }
 
