@@ -1,4 +1,4 @@
-// The proof that a game gives no hope away, even by a refusal or by how it moves on.
+// The proof that a game gives no hope or guess away, even by a refusal or by how it moves on.
 part of game
 
 pub type Move = look(Player) | hide | choose(Scene) | pass(Offer) | guess(Hope) | turn_over
@@ -24,6 +24,9 @@ pub fn hides_the_deal(take game: Game, other_deal: Deal, move: Move) -> Bool {
   var twin = Game { ..game, dealt: other_deal }
   if game.make(move) != twin.make(move) { return false }
   if twin != Game { ..game, dealt: other_deal } or twin.stage() != game.stage() { return false }
+  if twin.yet_to_guess() != game.yet_to_guess() { return false }
+  if twin.private_guess() != game.private_guess() { return false }
+  if twin.revealed_guesses() != game.revealed_guesses() { return false }
 
   // The only things that may tell them apart are your own hope, and the reveal after turn six.
   may_see_difference =
@@ -31,4 +34,33 @@ pub fn hides_the_deal(take game: Game, other_deal: Deal, move: Move) -> Bool {
   is_revealed = game.story.turns.size == 6 and game.is_turned_over
   (may_see_difference or twin.private_hope() == game.private_hope())
     and (is_revealed or twin.revealed_deal() == game.revealed_deal())
+}
+
+// The same game, but if this player has guessed, their guess is `hope`.
+fn Game.had_guessed(self, player: Player, hope: Hope) -> Game {
+  var guesses = @guesses
+  if guesses.of(player) is not none { guesses.of(player) = hope }
+  Game { ..self, guesses }
+}
+
+// Likewise for two games that differ only in what one player guesses, whenever they do.
+pub fn hides_a_guess(take game: Game, player: Player, other_guess: Hope, move: Move) -> Bool {
+  claim result
+
+  var twin = game.had_guessed(player, other_guess)
+  twins_move: Move = if move is :guess(_) and game.looking == player {
+    :guess(other_guess)
+  } else {
+    move
+  }
+
+  if game.make(move) != twin.make(twins_move) { return false }
+  if twin != game.had_guessed(player, other_guess) or twin.stage() != game.stage() { return false }
+  if twin.yet_to_guess() != game.yet_to_guess() { return false }
+  if twin.private_hope() != game.private_hope() { return false }
+  if twin.revealed_deal() != game.revealed_deal() { return false }
+
+  // The only things that may tell them apart are that player's own card, and the reveal.
+  (game.looking == player or twin.private_guess() == game.private_guess())
+    and (game.is_turned_over or twin.revealed_guesses() == game.revealed_guesses())
 }
