@@ -1,9 +1,10 @@
 #!/usr/bin/env python3
-"""A hope is put away when the window loses the focus, even though its tab is still in sight."""
+"""A private card is put away when the window loses the focus, even though its tab is still in sight."""
 
 import time
 
 from support.chromium import open_tab
+from support.screens import move
 
 with open_tab() as tab:
     tab.deal("leaves", "kept")
@@ -28,3 +29,14 @@ with open_tab() as tab:
     while tab.evaluate("document.hasFocus()") and tab.texts(".wish"):
         assert time.monotonic() < deadline, "Tab didn't take the focus out of the page"
     assert tab.texts(".wish, dialog") == [], "the hope shows after the focus has left the page"
+
+    for turn in range(1, 7):
+        list(move(tab, f"offer {turn}", [0, 1]))
+        list(move(tab, f"choice {turn}", [0]))
+    tab.click(text="Ada, make your guess")
+    tab.wait(1)
+    tab.click(text="Show my guess")
+    tab.click(".choices button")
+    assert len(tab.texts(".choices [aria-pressed=true]")) == 1, "the guess wasn't shown"
+    tab.send_to_window("blur")
+    assert tab.texts(".choices, dialog") == [], "the guess shows after blur"

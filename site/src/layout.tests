@@ -80,6 +80,32 @@ test "the button that hides a hope is in the same place whatever the hope is" {
   expect places.all(place => place == places[0])
 }
 
+test "the button that hides a guess is in the same place whatever was dealt or guessed" {
+  set_time_limit(120s)
+  book = Book.all[each(0..Book.all.size)]
+  (width, height) = each((1280, 800), (320, 568))
+  tab = open_tab("/")
+  tab.resize(width, height)
+  var places = List<BoundingBox>()
+
+  // What the card offers goes by the question that the hope answers.
+  for (first, second) in [(Hope.leaves, Hope.kept), (:sold, :friendship), (:farewell, :returns)] {
+    resume(tab, saved_at(:guessing, hopes: Both { first, second }, book: book))
+    steps.open_guess(tab, "Ada")
+    wait(1s)
+    places.push(tab.bounding_box("Hide my guess"))
+    for choice in 1..=6 {
+      tab.click(css(".choices button:nth-child({choice})"))
+      places.push(tab.bounding_box("Hide my guess"))
+      expect not tab.overflows_horizontally(css("dialog, .secret"))
+    }
+
+    tab.click("Hide my guess")
+  }
+
+  expect places.all(place => place == places[0])
+}
+
 test "going back to the tales shows the tales, on a phone" {
   tab = open_tab("/")
   tab.resize(360, 640)

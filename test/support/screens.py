@@ -3,7 +3,7 @@
 import os
 
 
-# Each of these steps yields a name for the screen, and whose hope is showing, if anyone's is.
+# Each of these steps yields a name for the screen, and whose card is showing, if anyone's is.
 def look(tab, button):
     for name in ["Ada", "Ben"]:
         tab.click(text=button.format(name))
@@ -13,6 +13,18 @@ def look(tab, button):
         yield f"{name}'s card", name
         tab.click(text="Hide my hope")
         yield f"the screen after {name}'s card", None
+
+
+def guess(tab, name, choice):
+    tab.click(".guessers button", text=name)
+    tab.wait(1)
+    yield f"the warning before {name}'s guess", None
+    tab.click(text=f"I’m {name}. Show my guess")
+    yield f"{name}'s guessing card", name
+    tab.click(".choices button", nth=choice)
+    yield f"{name}'s guess", name
+    tab.click(text="Hide my guess")
+    yield f"the screen after {name}'s guess", None
 
 
 def open_dialogs(tab):
