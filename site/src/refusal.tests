@@ -1,7 +1,8 @@
 // A saved story that can't be opened is never dropped without a word.
-import test_tabs { css, open_tab }
+import test_tabs { BrowserTab, css, open_tab, wait }
+import ./hopes { Hope }
 import ./players { Both }
-import ./steps { resume, saved_at }
+import ./steps { Screen, resume, saved_at }
 
 with test_tabs
 
@@ -15,4 +16,77 @@ test "hopes that make no deal, or a save that's cut short, are reported until th
   expect tab.is_visible(message)
   for button in ["Deal the hopes", "New story", "Drop it"] { tab.click(button) }
   expect tab.is_visible("Deal the hopes") and not tab.is_visible(message)
+}
+
+// The page reads what's saved as it loads, and when Back wakes it, for which a write to local
+// storage stands in, as in keeping.tests.
+fn come_back_to(tab: BrowserTab, saved: Str, is_woken: Bool) {
+  if not is_woken { return resume(tab, saved) }
+  tab.store(:session, "sitting", saved)
+  tab.store(:local, "sitting", saved)
+}
+
+// Every way to cut the save short, and to change one of its digits or words.
+fn damaged(whole: Str) -> List<Text> {
+  var saves = List<Text>()
+  for at in 0..whole.size {
+    saves.push(whole.first_bytes(at))
+    if whole[at].is_digit() { saves.push("{whole[..at]}9{whole[at + 1..]}") }
+  }
+
+  for (word, other) in [
+    ("kept", "leaves"),
+    ("kept", "nonsense"),
+    ("true", "false"),
+    ("tern_point", "nonsense"),
+    ("turns", "nonsense"),
+  ] {
+    saves.push(whole.replace(word, other))
+  }
+
+  saves
+}
+
+test "however a story's save is damaged, either it opens or the first screen says that it didn't" {
+  set_time_limit(120s)
+  is_woken = each(false, true)
+  tab = open_tab("/")
+  for saved in damaged(saved_at(:choosing)) {
+    come_back_to(tab, saved, is_woken)
+    expect tab.is_visible(message) == tab.is_visible("Deal the hopes")
+    tab.reload()
+    expect not tab.is_visible(message)
+  }
+}
+
+test "the message is all that's new on the first screen, and it stays until a deal or a reload" {
+  tab = open_tab("/")
+  resume(tab, saved_at(:home))
+  usual = tab.texts(css("p"))
+  hopes = Both { first: Hope.leaves, second: :stays }
+  come_back_to(tab, saved_at(:choosing, hopes: hopes), each(false, true))
+  expect tab.texts(css("p")).filter(text => not usual.has(text)) == [message]
+  tab.type("First player", "Cy")
+  tab.click(css("cite", text: "The Circus Varga"))
+  tab.hide()
+  tab.show()
+  wait(1h)
+  expect tab.is_visible(message)
+  tab.reload()
+  expect not tab.is_visible(message) and tab.value("First player") == "Cy"
+}
+
+test "a first visit shows no message, and nor does leaving any story that opened" {
+  set_time_limit(120s)
+  is_woken = each(false, true)
+  tab = open_tab("/")
+  expect not tab.is_visible(message)
+  for screen in Screen.all {
+    resume(tab, "cut short")
+    expect tab.is_visible(message)
+    come_back_to(tab, saved_at(screen), is_woken)
+    if screen != :home { tab.click("New story") }
+    if screen is not :home | :revealed { tab.click("Drop it") }
+    expect tab.is_visible("Deal the hopes") and not tab.is_visible(message)
+  }
 }
