@@ -21,3 +21,13 @@ with open_tab() as tab:
             assert shown == ["Ada, your turn to hold it. Which happens?"], (
                 f"after {step.__name__}, with {left_open} left open, the page shows {shown}"
             )
+
+    # A save that was damaged meanwhile is reported, by a page that wakes as by one that loads.
+    for come_back in [tab.back, tab.load]:
+        tab.begin_story("leaves", "kept")
+        tab.load("?second-visit")
+        tab.evaluate("sessionStorage.setItem('sitting', 'cut short')")
+        come_back()
+        assert tab.texts(".lost") == ["Your last story couldn't be opened."], come_back.__name__
+        tab.load()
+        assert tab.texts(".lost") == [], f"the message outlasts a reload after {come_back.__name__}"

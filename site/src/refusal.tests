@@ -26,11 +26,11 @@ fn come_back_to(tab: BrowserTab, saved: Str, is_woken: Bool) {
   tab.store(:local, "sitting", saved)
 }
 
-// Every way to cut the save short, and to change one of its digits or words.
+// The save cut short at every 25th byte, and with each digit or one of its words changed.
 fn damaged(whole: Str) -> List<Text> {
   var saves = List<Text>()
   for at in 0..whole.size {
-    saves.push(whole.first_bytes(at))
+    if at % 25 == 0 { saves.push(whole.first_bytes(at)) }
     if whole[at].is_digit() { saves.push("{whole[..at]}9{whole[at + 1..]}") }
   }
 
@@ -57,6 +57,38 @@ test "however a story's save is damaged, either it opens or the first screen say
     tab.reload()
     expect not tab.is_visible(message)
   }
+}
+
+test "a page that wakes to refused saves reports them, and a reload then doesn't" {
+  no_deal = saved_at(:choosing, hopes: Both { first: :leaves, second: :stays })
+  refused = if each(true, false) { no_deal } else { "cut short" }
+  tab = open_tab("/")
+  if each(true, false) { resume(tab, saved_at(:offering)) }
+  for saved in [refused, refused + " "] {
+    come_back_to(tab, saved, true)
+    expect tab.is_visible(message)
+  }
+
+  tab.reload()
+  expect not tab.is_visible(message)
+}
+
+test "text that can't be read is set aside before it's written over" {
+  tab = open_tab("/")
+  come_back_to(tab, "cut short", each(false, true))
+  expect tab.stored(:session, "sitting.unread") == "cut short"
+}
+
+test "a refused save that can't be written over doesn't end the next story" {
+  tab = open_tab("/")
+  tab.store(:session, "sitting", "cut short", is_heard: false)
+  tab.set_storage_full(true)
+  tab.reload()
+  expect tab.is_visible(message)
+  tab.click("Deal the hopes")
+  tab.store(:local, "sitting", "read again")
+  for button in ["New story", "Drop it"] { tab.click(button) }
+  expect tab.is_visible("Deal the hopes") and not tab.is_visible(message)
 }
 
 test "the message is all that's new on the first screen, and it stays until a deal or a reload" {

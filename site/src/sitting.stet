@@ -18,9 +18,15 @@ data Saved {
   book: Book = :tern_point,
   playing: SavedGame? = none,
   picks: Picks = Picks {},
+  // Only `read_saved` sets this.
+  unread: Text? = none,
 }
 
 Saved is Json
+
+// Unreadable text gets a value of its own. If it got none, the slot would neither report it to a
+// page that wakes, nor save a blank first screen over it.
+fn read_saved(text: Str) -> Saved? { json.try_decode<Saved>(text) else Saved { unread: text } }
 
 fn Saved.load(self) -> Game? {
   saved = try @playing
@@ -28,7 +34,16 @@ fn Saved.load(self) -> Game? {
 }
 
 // Each tab keeps its own game, so one tab can never move another's. A duplicated tab gets a copy.
-live store = storage.slot("sitting", Saved {}, area: :session, on.outside_change: catch_up())
+live store = storage.slot(
+  "sitting",
+  Saved {},
+  from_text: read_saved,
+  area: :session,
+  on.outside_change: catch_up(),
+)
+
+live is_save_refused = @store.value.unread is not none
+  or (@store.value.playing is not none and @store.value.load() is none)
 
 pub var names = @store.value.names
 pub var book = @store.value.book
@@ -37,11 +52,16 @@ pub var playing: Game? = @store.value.load()
 // The cards that are marked on the shared screen, but not yet played.
 pub var marked = @store.value.picks.cards
 
+// This outlasts the refused save, which is written over at once.
+pub var is_story_lost = @is_save_refused
+
 pub live words = @book.tale()
 
 task save {
-  restart on @names, @book, @playing, @marked
+  restart on @names, @book, @playing, @marked, @is_save_refused
 
+  // Unreadable text is set aside first, where a slot would put it.
+  if @store.value.unread is some(text) { _ = Storage.set(:session, "sitting.unread", text) }
   picks = Picks { cards: @marked }
   @store.set(Saved { names: @names, book: @book, playing: @playing?.saved(), picks })
 }
@@ -52,6 +72,7 @@ fn catch_up() {
   @book = @store.value.book
   @playing = @store.value.load()
   @marked = @store.value.picks.cards
+  @is_story_lost = @is_save_refused
 }
 
 pub fn name_of(player: Player) -> Text { players.shown_name(@names, player) }
@@ -69,6 +90,7 @@ pub fn deal_hopes() {
 
   @playing = Game(deck[Random.below(deck.size)])
   @marked = []
+  @is_story_lost = false
 }
 
 // The players change seats, so that the other one has the last word.

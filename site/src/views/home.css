@@ -9,6 +9,13 @@
 form { display: grid; gap: 1rem }
 h1 { font-size: clamp(2.3rem, 4.6vw, 3.8rem); line-height: 1; scroll-margin-top: 100vh }
 
+.lost {
+  padding: 0.6rem 1rem;
+  border-inline-start: 4px solid var(--gold);
+  background: var(--cloth);
+  color: var(--gold);
+}
+
 .shelf button {
   display: grid;
   gap: 0.3rem;

@@ -10,6 +10,9 @@ pub view Home() {
     <form on.submit={sitting.deal_hopes()}>
       <p class="eyebrow">"Two friends · one screen · ten minutes"</p>
       <h1 tabindex="-1" autofocus>"Your Turn to Hold It"</h1>
+      if sitting.is_story_lost {
+        <p class="lost" role="alert">"Your last story couldn't be opened."</p>
+      }
       <p class="prose">
         "Pass a story back and forth like a loop of string. You each have a secret hope for how it "
         "ends, and you may not say what it is."
