@@ -235,6 +235,18 @@ test "the verdict says whose hopes came true, when both guesses are right" with 
   expect tab.texts(css(".reveal h2")) == [verdict]
 }
 
+test "right guesses don't win a story that missed the agreement" with test_tabs {
+  tab = finish_with_hopes("leaves", "sold")
+  guess(tab, "Ada", "House sold")
+  guess(tab, "Ben", "Ines leaves")
+  tab.click("Turn over the hopes")
+  expect tab.texts(css(".reveal h2, .review h2, .nearly li")) == [
+    "Only Ada’s hope came true",
+    "Turn 6 was the last when both hopes could still come true",
+    "Four winds",
+  ]
+}
+
 test "a wrong guess doesn't hold it together, though no agreement was missed" with test_tabs {
   set_time_limit(120s)
   (adas_guess, bens_guess) =
