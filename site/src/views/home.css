@@ -36,7 +36,7 @@ h1 { font-size: clamp(2.3rem, 4.6vw, 3.8rem); line-height: 1; scroll-margin-top:
 
 .rules {
   display: grid;
-  grid-template-columns: repeat(auto-fit, minmax(min(16rem, 100%), 1fr));
+  grid-template-columns: repeat(auto-fit, minmax(min(13rem, 100%), 1fr));
   gap: 1.2rem 2.5rem;
   padding: 0;
   list-style: none;
