@@ -8,7 +8,7 @@ import ./views/secrets { Drawing, PrivateLook }
 import ./views/telling { Telling }
 import ./views/top_bar { TopBar }
 
-// The saved form has both hopes and both guesses, so nothing that draws may ask for it, even by way
+// The saved form has every hope, hunch and guess, so nothing that draws may ask for it, even by way
 // of a helper. package.stet closes the other ways to them.
 claim never uses Game.saved except [sitting.save]
 

@@ -1,6 +1,7 @@
-// A story, its secret hopes, and the guesses at them. The deal and the guesses are private to this
-// file, and a view can only get at them through the methods named `private_` and `revealed_`. The
-// only other way out is the saved form, at the end, which package.stet keeps from the views.
+// A story, its secret hopes, and the hunches and guesses about them. All but the story are private
+// to this file, and a view can only get at them through the methods named `private_` and
+// `revealed_`. The only other way out is the saved form, at the end, which package.stet keeps from
+// the views.
 import json { Json }
 import ./deal { Deal }
 import ./hopes { Hope }
@@ -13,6 +14,7 @@ part secrecy
 pub type Stage = drawing | telling | guessing | revealed
 
 pub const no_guesses: Both<Hope?> = Both { first: none, second: none }
+const no_hunches: Both<Hope?> = Both { first: none, second: none }
 
 pub type Game {
   dealt: Deal,
@@ -23,7 +25,12 @@ pub type Game {
   // What each player takes the other's hope to be.
   guesses: Both<Hope?> = no_guesses,
   is_turned_over: Bool = false,
+  // What each player suspects for now.
+  hunches: Both<Hope?> = no_hunches,
+  // For each move so far, the hunch that its player held when making it.
+  past_hunches: List<Hope?> = [],
 }
+  claim @past_hunches.size == @story.move_count()
   claim @story.is_over() or (@guesses == no_guesses and not @is_turned_over)
   // Nothing happens in the story until both have a hope.
   claim (@has_drawn.first and @has_drawn.second) or @story == Story()
@@ -32,6 +39,7 @@ pub fn Game.new(dealt: Deal) -> Game {
   claim result.looking is none and result.revealed_deal() is none
   claim result.dealt == dealt and result.story == Story()
   claim not result.has_drawn.first and not result.has_drawn.second
+  claim result.hunches.first is none and result.hunches.second is none
 
   Game { dealt }
 }
@@ -87,6 +95,24 @@ pub fn Game.revealed_guesses(self) -> Both<Hope?>? {
   if @is_turned_over { @guesses } else { none }
 }
 
+// The hunch of the player who's looking.
+pub fn Game.private_hunch(self) -> Hope? {
+  claim result == match @looking {
+    some(:first) => @hunches.first
+    some(:second) => @hunches.second
+    none => none
+  }
+
+  @hunches.of(try @looking)
+}
+
+// The hunch at each move, in the order that the moves were made.
+pub fn Game.revealed_hunches(self) -> List<Hope?>? {
+  claim result == (if @stage() == :revealed { some(@past_hunches) } else { none })
+
+  if @is_turned_over { @past_hunches } else { none }
+}
+
 // Only one player can look at a time.
 pub fn Game.look(edit self, player: Player) {
   claim identical(self, Game { ..old self, looking: old @looking else player })
@@ -122,9 +148,16 @@ pub fn Game.choose(edit self, scene: Scene) -> Bool {
       and @story.offer is none
   }
 
-  claim identical(self, Game { ..old self, story: @story })
+  claim if result {
+    @past_hunches == old @past_hunches + [@hunches.of(before.holder)]
+  }
 
-  @can_move() and @story.choose(scene)
+  claim identical(self, Game { ..old self, story: @story, past_hunches: @past_hunches })
+
+  hunch = @hunches.of(@story.holder)
+  if not @can_move() or not @story.choose(scene) { return false }
+  @past_hunches.push(hunch)
+  true
 }
 
 // The string is never handed over while a hope is showing.
@@ -136,9 +169,31 @@ pub fn Game.pass(edit self, offer: Offer) -> Bool {
     @story.turns == before.turns and @story.holder != before.holder and @story.offer == offer
   }
 
-  claim identical(self, Game { ..old self, story: @story })
+  claim if result {
+    @past_hunches == old @past_hunches + [@hunches.of(before.holder)]
+  }
 
-  @can_move() and @story.pass(offer)
+  claim identical(self, Game { ..old self, story: @story, past_hunches: @past_hunches })
+
+  hunch = @hunches.of(@story.holder)
+  if not @can_move() or not @story.pass(offer) { return false }
+  @past_hunches.push(hunch)
+  true
+}
+
+// The player who's looking marks a hunch, or clears it with none. Any hope is taken, as for a
+// guess.
+pub fn Game.set_hunch(edit self, hunch: Hope?) {
+  claim identical(self, Game { ..old self, hunches: @hunches })
+  claim every player: Player {
+    if @stage() == :telling and @looking == player {
+      @hunches.of(player) == hunch
+    } else {
+      @hunches.of(player) == old @hunches.of(player)
+    }
+  }
+
+  if @stage() == :telling and @looking is some(player) { @hunches.of(player) = hunch }
 }
 
 // The guess is made by the player who's looking. Any hope is taken, since to refuse one for
@@ -177,6 +232,9 @@ pub data SavedGame {
   // These are the guesses once the hopes are turned over, and `hidden_guesses` are those before.
   guesses: Both<Hope?>?,
   hidden_guesses: Both<Hope?>? = none,
+  hunches: Both<Hope?> = no_hunches,
+  // This is none in a save from before there were hunches.
+  past_hunches: List<Hope?>? = none,
 }
 
 SavedGame is Json
@@ -189,6 +247,8 @@ pub fn Game.saved(self) -> SavedGame {
     offer: @story.offer,
     guesses: @revealed_guesses(),
     hidden_guesses: if @is_turned_over { none } else { @guesses },
+    hunches: @hunches,
+    past_hunches: @past_hunches,
   }
 }
 
@@ -201,6 +261,9 @@ spec fn SavedGame.is_legal(self) -> Bool {
     and ((@has_drawn.first and @has_drawn.second) or (@turns.is_empty() and @offer is none))
     and (every i, turn in @turns { turn.0.follows(@scene_after(i)) and turn.0.has(turn.1) })
     and (if @offer is some(offer) { offer.follows(@scene_after(@turns.size)) })
+    and (if @past_hunches is some(past) {
+      past.size == 2 * @turns.size + (if @offer is none { 0 } else { 1 })
+    })
 }
 
 pub fn SavedGame.load(self) -> Game? {
@@ -218,6 +281,13 @@ pub fn SavedGame.load(self) -> Game? {
       })
   }
 
+  claim if result is some(loaded) {
+    loaded.hunches == @hunches and match @past_hunches {
+      some(past) => loaded.past_hunches == past
+      none => every hunch in loaded.past_hunches { hunch is none }
+    }
+  }
+
   var loaded = Game { dealt: try Deal.for_hopes(@hopes), has_drawn: @has_drawn }
   for played, (received, chosen) in @turns {
     invariant loaded.looking is none and not loaded.is_turned_over and loaded.story.offer is none
@@ -229,6 +299,12 @@ pub fn SavedGame.load(self) -> Game? {
 
   if @offer is some(offer) and not loaded.pass(offer) { return none }
 
+  loaded.hunches = @hunches
+  if @past_hunches is some(past) {
+    if past.size != loaded.story.move_count() { return none }
+    loaded.past_hunches = past
+  }
+
   // An older save may have been turned over with a guess missing, which `turn_over` would refuse.
   if loaded.story.is_over() {
     loaded.guesses = @guesses else @hidden_guesses else no_guesses
@@ -239,7 +315,7 @@ pub fn SavedGame.load(self) -> Game? {
 }
 
 // Every game loads again just as it was saved, but with nobody looking. Each player has the same
-// hope, and the turns, the holder, the offer and the guesses are the same.
+// hope, and the turns, the holder, the offer, the hunches and the guesses are the same.
 pub proof fn a_saved_game_loads_the_same(game: Game) {
   claim game.saved().load() == Game { ..game, looking: none }
 

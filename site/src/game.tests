@@ -91,3 +91,57 @@ test "a saved game can't skip a turn, or reveal the hopes early" {
   expect SavedGame { ..saved, turns: [(Offer { left: 5, right: 6 }, 5)] }.load() is none
   expect SavedGame { ..saved, guesses: no_guesses }.load()?.stage() == :telling
 }
+
+fn Game.suspect_in_private(edit self, player: Player, hunch: Hope?) {
+  @look(player)
+  @set_hunch(hunch)
+  @hide()
+}
+
+test "a hunch waits until both have drawn, and is then its holder's alone" {
+  var game = new_game()
+  for player in Player.all { game.suspect_in_private(player, :love) }
+  game.set_hunch(:love)
+  expect game == drawn_game()
+  game.suspect_in_private(:first, :sold)
+  expect game.private_hunch() is none
+  game.look(:second)
+  expect game.private_hunch() is none
+  game.hide()
+  game.look(:first)
+  expect game.private_hunch() == :sold
+}
+
+test "each move keeps the hunch that its player held then, whatever is marked or reloaded later" (
+  marks: [(Hope?, Hope?); 12],
+  late: Hope?,
+) {
+  var game = drawn_game(), expected = List<Hope?>()
+  for i, (firsts, seconds) in marks {
+    game.suspect_in_private(:first, firsts)
+    game.suspect_in_private(:second, seconds)
+    expected.push(if [1, 2, 5, 6, 9, 10].has(i) { firsts } else { seconds })
+    ways = game.story.options()
+    expect not game.choose(map.opening)
+    expect game.choose(ways[0]) or game.pass(Offer { left: ways[0], right: ways[1] })
+    expect json.decode<SavedGame>(json.encode(game.saved())).load() == game
+  }
+
+  ended = copy game
+  for player in Player.all { game.suspect_in_private(player, late) }
+  expect game == ended
+  for player in Player.all { game.guess_in_private(player, :love) }
+  expect game.revealed_hunches() is none
+  game.turn_over()
+  expect game.revealed_hunches() == expected
+}
+
+test "a saved game has a hunch or a blank for every move, unless it's from before hunches" {
+  var game = drawn_game()
+  expect game.pass(Offer { left: 1, right: 2 })
+  expect SavedGame { ..game.saved(), past_hunches: none }.load() == game
+  for count in [0, 2] {
+    expect SavedGame { ..game.saved(), past_hunches: List.filled(count, some(Hope.love)) }.load()
+      is none
+  }
+}

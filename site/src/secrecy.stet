@@ -1,7 +1,15 @@
-// The proof that a game gives no hope or guess away, even by a refusal or by how it moves on.
+// The proof that a game gives no hope, guess or hunch away, even by a refusal or by how it moves
+// on.
 part of game
 
-pub type Move = look(Player) | hide | choose(Scene) | pass(Offer) | guess(Hope) | turn_over
+pub type Move =
+  | look(Player)
+  | hide
+  | choose(Scene)
+  | pass(Offer)
+  | set_hunch(Hope?)
+  | guess(Hope)
+  | turn_over
 
 fn Game.make(edit self, move: Move) -> Bool {
   match move {
@@ -9,6 +17,7 @@ fn Game.make(edit self, move: Move) -> Bool {
     :hide => @hide()
     :choose(scene) => return @choose(scene)
     :pass(offer) => return @pass(offer)
+    :set_hunch(hunch) => @set_hunch(hunch)
     :guess(hope) => @guess(hope)
     :turn_over => @turn_over()
   }
@@ -27,6 +36,8 @@ pub fn hides_the_deal(take game: Game, other_deal: Deal, move: Move) -> Bool {
   if twin.yet_to_guess() != game.yet_to_guess() { return false }
   if twin.private_guess() != game.private_guess() { return false }
   if twin.revealed_guesses() != game.revealed_guesses() { return false }
+  if twin.private_hunch() != game.private_hunch() { return false }
+  if twin.revealed_hunches() != game.revealed_hunches() { return false }
 
   // The only things that may tell them apart are your own hope, and the reveal after turn six.
   may_see_difference =
@@ -59,8 +70,49 @@ pub fn hides_a_guess(take game: Game, player: Player, other_guess: Hope, move: M
   if twin.yet_to_guess() != game.yet_to_guess() { return false }
   if twin.private_hope() != game.private_hope() { return false }
   if twin.revealed_deal() != game.revealed_deal() { return false }
+  if twin.private_hunch() != game.private_hunch() { return false }
+  if twin.revealed_hunches() != game.revealed_hunches() { return false }
 
   // The only things that may tell them apart are that player's own card, and the reveal.
   (game.looking == player or twin.private_guess() == game.private_guess())
     and (game.is_turned_over or twin.revealed_guesses() == game.revealed_guesses())
+}
+
+// Whether two games are the same but for this player's hunch, and the hunches at past moves.
+fn differ_only_in_hunches(game: Game, twin: Game, player: Player) -> Bool {
+  twin == Game { ..game, hunches: twin.hunches, past_hunches: twin.past_hunches }
+    and twin.hunches.of(player.other()) == game.hunches.of(player.other())
+}
+
+// Likewise for two games in which one player has had other hunches, or none. Whenever that player
+// sets a hunch in one game, they set `other_hunch` in the other, which may leave it as it was.
+pub fn hides_the_hunches(
+  take game: Game,
+  take twin: Game,
+  player: Player,
+  other_hunch: Hope?,
+  move: Move,
+) -> Bool {
+  claim result
+
+  if not differ_only_in_hunches(game, twin, player) { return true }
+  twins_move: Move = if move is :set_hunch(_) and game.looking == player {
+    :set_hunch(other_hunch)
+  } else {
+    move
+  }
+
+  if game.make(move) != twin.make(twins_move) { return false }
+  if not differ_only_in_hunches(game, twin, player) or twin.stage() != game.stage() { return false }
+  if twin.yet_to_guess() != game.yet_to_guess() { return false }
+  if twin.private_hope() != game.private_hope() { return false }
+  if twin.private_guess() != game.private_guess() { return false }
+
+  // The verdict is worked out from these and the story, so no hunch can change it.
+  if twin.revealed_deal() != game.revealed_deal() { return false }
+  if twin.revealed_guesses() != game.revealed_guesses() { return false }
+
+  // The only things that may tell them apart are that player's own cards, and the reveal.
+  (game.looking == player or twin.private_hunch() == game.private_hunch())
+    and (game.is_turned_over or twin.revealed_hunches() == game.revealed_hunches())
 }

@@ -56,6 +56,11 @@ pub fn Story.scene(self) -> Scene { scene_after(@turns, @turns.size) }
 
 pub fn Story.is_over(self) -> Bool { @turns.size == turn_count }
 
+// A move is a choice or an offer.
+pub fn Story.move_count(self) -> Int {
+  2 * @turns.size + (if @offer is none { 0 } else { 1 })
+}
+
 // What the holder has in front of them, to choose from or to offer.
 pub fn Story.options(self) -> List<Scene> {
   claim every scene: Scene {
