@@ -10,6 +10,6 @@ limits site
   // The saved game has both hopes.
   only site/src/sitting may use Storage
   // A hope, a hunch or a guess is shown in one place, behind the warning to look away.
-  only site/src/views/secrets may use site/src/game.Game.private_hope, site/src/game.Game.private_guess, site/src/game.Game.private_hunch, site/src/sitting.look, site/src/sitting.guess
+  only site/src/views/secrets may use site/src/game.Game.private_hope, site/src/game.Game.private_guess, site/src/game.Game.private_hunch, site/src/sitting.look, site/src/sitting.set_hunch, site/src/sitting.guess
 
 ui site/

@@ -18,11 +18,13 @@ with open_tab() as tab:
                 tab.send_to_window(event)
                 assert tab.texts(".wish, dialog") == [], f"{name}'s hope shows after {event}"
 
-    # Tab goes to "Hide my hope", and then out of the page, so here the browser sends the event.
+    # Tab goes through the six hunches to "Hide my hope", and then out of the page, so here the
+    # browser sends the event.
     tab.click(text="Ada’s hope")
     tab.wait(1)
     tab.click(text="Show my hope")
-    tab.press_tab()
+    for _ in range(7):
+        tab.press_tab()
     assert len(tab.texts(".wish")) == 1, "the hope went while the focus was still in the page"
     tab.press_tab()
     deadline = time.monotonic() + 10

@@ -64,7 +64,7 @@ with open_tab() as tab:
             assert markup == expected, (
                 f"{screen} tells {earlier} from {hopes}:{first_difference(expected, markup)}"
             )
-            if looking and not tab.texts(".choices"):
+            if looking and not tab.texts(".guess"):
                 [wish] = tab.texts(".wish")
                 assert wishes.setdefault(looking, wish) == wish, f"{screen} changed under {hopes}"
 

@@ -106,6 +106,36 @@ test "the button that hides a guess is in the same place whatever was dealt or g
   expect places.all(place => place == places[0])
 }
 
+test "no hunch moves the button that hides a hope, or makes the card too wide" {
+  set_time_limit(120s)
+  (book, width, height) =
+    each((Book.tern_point, 320, 568), (Book.circus, 320, 568), (Book.circus, 1280, 800))
+  tab = open_tab("/")
+  tab.resize(width, height)
+
+  // The card that's first drawn has no hunches on it.
+  resume(tab, saved_at(:drawing, book: book))
+  tab.click("Ben, draw your hope")
+  steps.show_hope(tab, "Ben")
+  wait(1s)
+  place = tab.bounding_box("Hide my hope")
+  tab.click("Hide my hope")
+  for screen in [Screen.offering, Screen.choosing] {
+    resume(tab, saved_at(screen, book: book))
+    for name in ["Ada", "Ben"] {
+      steps.open_hope(tab, name)
+      wait(1s)
+      for choice in [1, 2, 3, 4, 5, 6, 6] {
+        tab.click(css(".hunch button:nth-child({choice})"))
+        expect tab.bounding_box("Hide my hope") == place
+        expect not tab.overflows_horizontally(css("dialog, .secret, .hunch"))
+      }
+
+      tab.click("Hide my hope")
+    }
+  }
+}
+
 test "going back to the tales shows the tales, on a phone" {
   tab = open_tab("/")
   tab.resize(360, 640)

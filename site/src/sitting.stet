@@ -127,6 +127,8 @@ pub fn play_cards() {
   }
 }
 
+pub fn set_hunch(hunch: Hope?) { change(current => current.set_hunch(hunch)) }
+
 pub fn guess(hope: Hope) { change(current => current.guess(hope)) }
 
 pub fn turn_over() { change(current => current.turn_over()) }

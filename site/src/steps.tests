@@ -164,3 +164,15 @@ pub fn guess_and_turn_over(tab: BrowserTab) {
 
   tab.click("Turn over the hopes")
 }
+
+pub fn open_hope(tab: BrowserTab, name: Str) {
+  tab.click("{name}’s hope")
+  show_hope(tab, name)
+}
+
+// Marks a hunch, or clears it if it's marked already.
+pub fn press_hunch(tab: BrowserTab, name: Str, label: Str) {
+  open_hope(tab, name)
+  tab.click(label)
+  tab.click("Hide my hope")
+}

@@ -57,7 +57,8 @@ h2 { font-size: 2.1rem; line-height: 1.15 }
   height: min(29rem, 100dvh - 6rem);
 }
 
-.shown .secret { overflow-y: auto }
+/* A hunch makes the card longer, so scrolling past its end mustn't move the shared screen. */
+.shown .secret { overflow-y: auto; overscroll-behavior: contain }
 .shown .go { justify-self: center }
 
 @media (width < 30rem) {
@@ -103,3 +104,23 @@ h2 { font-size: 2.1rem; line-height: 1.15 }
 .granting { display: grid; gap: 0.7rem; padding: 0; list-style: none }
 .granting li { display: grid; justify-items: center }
 cite { font: 1.1rem / 1.5 var(--serif) }
+
+.hunch, .outlook { display: grid; gap: 0.4rem; align-content: start; width: 100% }
+.hunch { padding: 0.6rem 0.25rem; border-radius: 0.8rem; background: var(--night) }
+.hunch h2 { font-size: 1.15rem }
+.hunch .choices { gap: 0.3rem }
+.hunch .choices button { padding: 0.35rem 0 }
+
+/* The hunch goes beside the hope if there's room. Otherwise the hope shrinks, to keep both in view. */
+@media (width >= 50rem) {
+  .private:has(.hunch) { width: 56rem }
+  .secret:has(.hunch) { grid-template-columns: 1.15fr 1fr; gap: 0.7rem 1.4rem }
+  .hunch { grid-area: 1 / 2 / 4; padding: 0.8rem 1rem }
+  .hunch h2 { font-size: 1.4rem }
+}
+
+@media (width < 50rem) {
+  .secret:has(.hunch) { gap: 0.6rem }
+  .secret:has(.hunch) .hope-card { gap: 0.3rem; padding: 0.5rem }
+  .secret:has(.hunch) .wish { font-size: 1.15rem }
+}

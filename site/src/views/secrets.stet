@@ -1,11 +1,15 @@
-// The private cards, a hope and a guess, which are shown while the other player looks away.
+// The private cards, which are shown while the other player looks away. One has a hope and a hunch,
+// and the other a guess.
 import widgets/dialog
 import ../deal { partners }
 import ../game { Game }
 import ../hopes { Hope }
 import ../map
+import ../outlook { Outlook }
 import ../players { Player }
 import ../sitting { name_of }
+import ../story { Story }
+import ./prospects { Prospects }
 import ./tags { HopeTag, Leanings }
 
 // The button that shows a card waits this long, so that a double click can't land on it.
@@ -67,7 +71,16 @@ pub view PrivateLook(current: Game) {
     if current.private_hope() is some(hope) {
       <ShownCard card={card}>
         match card {
-          :hope => <OwnHope hope={hope}/>
+          :hope => <OwnHope hope={hope}>
+            if current.stage() == :telling {
+              <Hunch
+                friend={player.other()}
+                own={hope}
+                hunch={current.private_hunch()}
+                told={current.story}
+              />
+            }
+          </OwnHope>
           :guess => <Guess friend={player.other()} own={hope} guessed={current.private_guess()}/>
         }
       </ShownCard>
@@ -119,8 +132,9 @@ view ShownCard(card: Card, children: view()) {
   </div>
 }
 
-view OwnHope(hope: Hope) {
+view OwnHope(hope: Hope, children: view()) {
   <HopeCard heading="Your secret hope" hope={hope}/>
+  children()
   <p class="aside">
     "These three endings grant it. Just one of them grants your friend’s hope too."
   </p>
@@ -131,16 +145,40 @@ view OwnHope(hope: Hope) {
   </ul>
 }
 
-view Guess(friend: Player, own: Hope, guessed: Hope?) {
-  <div class="guess">
-    <h2 id="guess-question">"What was {name_of(friend)} hoping for?"</h2>
-    <div class="choices" role="group" aria-labelledby="guess-question">
-      for hope in partners(own) {
-        <button class="plain" aria-pressed={guessed == hope} on.click={sitting.guess(hope)}>
-          <HopeTag hope={hope}/>
-        </button>
+view Hunch(friend: Player, own: Hope, hunch: Hope?, told: Story) {
+  <section class="hunch">
+    <h2 id="friends-hope">"Your hunch about {name_of(friend)}"</h2>
+    <p class="aside">
+      if hunch is none { "Mark a hope, to try it out." } else { "Press it again to clear it." }
+    </p>
+    <Choices
+      own={own}
+      marked={hunch}
+      on.pick={sitting.set_hunch(if hunch == value { none } else { value })}
+    />
+    <div class="outlook" role="status">
+      if hunch is some(hope) and Outlook.of(told, own, hope) is some(ahead) {
+        <Prospects ahead={ahead}/>
       }
     </div>
+  </section>
+}
+
+// The six hopes that the friend may hold. The card's heading labels them.
+view Choices(own: Hope, marked: Hope?, on.pick: Hope) {
+  <div class="choices" role="group" aria-labelledby="friends-hope">
+    for hope in partners(own) {
+      <button class="plain" aria-pressed={marked == hope} on.click={on.pick(hope)}>
+        <HopeTag hope={hope}/>
+      </button>
+    }
+  </div>
+}
+
+view Guess(friend: Player, own: Hope, guessed: Hope?) {
+  <div class="guess">
+    <h2 id="friends-hope">"What was {name_of(friend)} hoping for?"</h2>
+    <Choices own={own} marked={guessed} on.pick={sitting.guess(value)}/>
     <p class="aside">
       if guessed is some(hope) {
         "Your guess is “{sitting.words.label(hope)}”. You can change it until the hopes are turned over."
