@@ -143,3 +143,22 @@ test "a new deal keeps no hunch from the last one" {
   for button in ["New story", "Drop it", "Deal the hopes"] { tab.click(button) }
   expect steps.saved_game(tab).hunches == Both { first: none, second: none }
 }
+
+test "a guessing card names its own player's last hunch, but marks nothing" {
+  tab = begin_with_hopes("leaves", "kept")
+  press_hunch(tab, "Ada", "A romance")
+  for (chosen, refused) in steps.wedding_story[..5] { play(tab, chosen, refused) }
+  offer(tab, "Rice on the jetty", "Four winds")
+  press_hunch(tab, "Ada", "House kept")
+  steps.mark(tab, "Rice on the jetty")
+  tab.click("Let it happen")
+  for (name, named) in [("Ada", 1), ("Ben", 0)] {
+    steps.open_guess(tab, name)
+    expect tab.texts(css(".last-hunch"))
+      == List.filled(named, "At the ending, your hunch was “House kept”.")
+    expect tab.count(css("[aria-pressed=true]")) == 0
+    tab.click("Hide my guess")
+  }
+
+  expect tab.is_visible("Ada and Ben have yet to guess.") and tab.is_disabled("Turn over the hopes")
+}

@@ -80,7 +80,7 @@ test "the button that hides a hope is in the same place whatever the hope is" {
   expect places.all(place => place == places[0])
 }
 
-test "the button that hides a guess is in the same place whatever was dealt or guessed" {
+test "the button that hides a guess is in the same place whatever was dealt, suspected or guessed" {
   set_time_limit(120s)
   book = Book.all[each(0..Book.all.size)]
   (width, height) = each((1280, 800), (320, 568))
@@ -90,7 +90,8 @@ test "the button that hides a guess is in the same place whatever was dealt or g
 
   // What the card offers goes by the question that the hope answers.
   for (first, second) in [(Hope.leaves, Hope.kept), (:sold, :friendship), (:farewell, :returns)] {
-    resume(tab, saved_at(:guessing, hopes: Both { first, second }, book: book))
+    hunch = if first == :leaves { none } else { some(second) }
+    resume(tab, saved_at(:guessing, hopes: Both { first, second }, book: book, hunch: hunch))
     steps.open_guess(tab, "Ada")
     wait(1s)
     places.push(tab.bounding_box("Hide my guess"))

@@ -79,12 +79,13 @@ const wedding_turns: List<(Offer, Scene)> = [
   (Offer { left: 35, right: 36 }, 35),
 ]
 
-// What a tab has saved once it has reached this screen.
+// What a tab has saved once it has reached this screen. Both players have held `hunch` throughout.
 pub fn saved_at(
   screen: Screen,
   names: Both<Text> = Both { first: "Ada", second: "Ben" },
   hopes: Both<Hope> = Both { first: :stays, second: :kept },
   book: Book = :tern_point,
+  hunch: Hope? = none,
 ) -> Text {
   guesses: Both<Hope?> = Both { first: :love, second: :sold }
   game = SavedGame {
@@ -94,6 +95,8 @@ pub fn saved_at(
     offer: if screen == :choosing { wedding_turns[screen.turns_played].0 } else { none },
     guesses: if screen == :revealed { guesses } else { none },
     hidden_guesses: if screen == :guessed { guesses } else { none },
+    hunches: Both { first: hunch, second: hunch },
+    past_hunches: List.filled(2 * screen.turns_played + Int(screen == :choosing), hunch),
   }
 
   json.encode(Stored { names, book, playing: if screen == :home { none } else { game } })

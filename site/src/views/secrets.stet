@@ -81,7 +81,12 @@ pub view PrivateLook(current: Game) {
               />
             }
           </OwnHope>
-          :guess => <Guess friend={player.other()} own={hope} guessed={current.private_guess()}/>
+          :guess => <Guess
+            friend={player.other()}
+            own={hope}
+            hunch={current.private_hunch()}
+            guessed={current.private_guess()}
+          />
         }
       </ShownCard>
     } else {
@@ -175,9 +180,12 @@ view Choices(own: Hope, marked: Hope?, on.pick: Hope) {
   </div>
 }
 
-view Guess(friend: Player, own: Hope, guessed: Hope?) {
+view Guess(friend: Player, own: Hope, hunch: Hope?, guessed: Hope?) {
   <div class="guess">
     <h2 id="friends-hope">"What was {name_of(friend)} hoping for?"</h2>
+    if hunch is some(hope) {
+      <p class="last-hunch">"At the ending, your hunch was “{sitting.words.label(hope)}”."</p>
+    }
     <Choices own={own} marked={guessed} on.pick={sitting.guess(value)}/>
     <p class="aside">
       if guessed is some(hope) {
