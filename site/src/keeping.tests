@@ -1,5 +1,6 @@
 // Nothing that the players have entered is lost while their tab is open.
 import test_tabs { css, open_tab }
+import ./hopes { Hope }
 import ./players { Both }
 import ./steps { Screen, resume, saved_at }
 
@@ -96,4 +97,40 @@ test "if the storage is full, the players are told, and can still play" {
   tab.show()
   tab.store(:local, "sitting", "read again")
   expect tab.texts(css(".prompt h2")) == ["Ada, pick two to offer Player 2"]
+}
+
+// The notice is on the shared screen, and a hunch is one more thing to save.
+test "whether a failed save is reported doesn't depend on whether a hunch was marked" {
+  was_dismissed = each(false, true)
+  var screens = List<Text>()
+  for has_hunch in [false, true] {
+    tab = steps.begin_with_hopes("leaves", "kept")
+    tab.set_storage_full(true)
+    if was_dismissed {
+      steps.mark(tab, "A room to let")
+      tab.click("Dismiss")
+    }
+
+    steps.open_hope(tab, "Ada")
+    if has_hunch { tab.click("A romance") }
+    tab.click("Hide my hope")
+    screens.push(tab.screen())
+  }
+
+  expect screens[0] == screens[1]
+}
+
+test "a save takes the same room whatever the hunches, so they can't be what fills the storage" {
+  tab = open_tab("/")
+  var sizes = Set<Int>()
+
+  // No name that can be typed is longer than this in JSON.
+  name = "\u{1}".repeat(16)
+  for hunch in [none, some(Hope.love), some(Hope.friendship)] {
+    resume(tab, saved_at(:guessed, names: Both { first: name, second: name }, hunch: hunch))
+    tab.click("Turn over the hopes")
+    sizes.add((tab.stored(:session, "sitting") else panic("the sitting is saved")).size)
+  }
+
+  expect sizes.size == 1
 }

@@ -18,6 +18,7 @@ data Saved {
   book: Book = :tern_point,
   playing: SavedGame? = none,
   picks: Picks = Picks {},
+  cards_put_away: Int = 0,
   // Only `read_saved` sets this.
   unread: Text? = none,
 }
@@ -27,6 +28,10 @@ Saved is Json
 // Unreadable text gets a value of its own. If it got none, the slot would neither report it to a
 // page that wakes, nor save a blank first screen over it.
 fn read_saved(text: Str) -> Saved? { json.try_decode<Saved>(text) else Saved { unread: text } }
+
+// A failed save is reported on the shared screen. So every save is padded to more than the longest
+// game needs, or one that failed for want of room could give away that there's a hunch.
+fn write_saved(saved: Saved) -> Text { json.encode(saved).pad_end(1200) }
 
 fn Saved.load(self) -> Game? {
   saved = try @playing
@@ -38,6 +43,7 @@ live store = storage.slot(
   "sitting",
   Saved {},
   from_text: read_saved,
+  to_text: write_saved,
   area: :session,
   on.outside_change: catch_up(),
 )
@@ -52,18 +58,27 @@ pub var playing: Game? = @store.value.load()
 // The cards that are marked on the shared screen, but not yet played.
 pub var marked = @store.value.picks.cards
 
+// This gives every look something to save, so a save that fails after one doesn't point to a hunch.
+var cards_put_away = @store.value.cards_put_away
+
 // This outlasts the refused save, which is written over at once.
 pub var is_story_lost = @is_save_refused
 
 pub live words = @book.tale()
 
 task save {
-  restart on @names, @book, @playing, @marked, @is_save_refused
+  restart on @names, @book, @playing, @marked, @cards_put_away, @is_save_refused
 
   // Unreadable text is set aside first, where a slot would put it.
   if @store.value.unread is some(text) { _ = Storage.set(:session, "sitting.unread", text) }
   picks = Picks { cards: @marked }
-  @store.set(Saved { names: @names, book: @book, playing: @playing?.saved(), picks })
+  @store.set(Saved {
+    names: @names,
+    book: @book,
+    playing: @playing?.saved(),
+    picks,
+    cards_put_away: @cards_put_away,
+  })
 }
 
 // Back can wake this page after a later visit, in the same tab, has played on.
@@ -72,6 +87,7 @@ fn catch_up() {
   @book = @store.value.book
   @playing = @store.value.load()
   @marked = @store.value.picks.cards
+  @cards_put_away = @store.value.cards_put_away
   @is_story_lost = @is_save_refused
 }
 
@@ -110,7 +126,10 @@ fn change(make: fn(edit Game)) {
 
 pub fn look(player: Player) { change(current => current.look(player)) }
 
-pub fn hide() { change(current => current.hide()) }
+pub fn hide() {
+  change(current => current.hide())
+  @cards_put_away += 1
+}
 
 // Marking one card too many lets go of the earliest.
 pub fn toggle_card(scene: Scene, needed: Int) {
