@@ -1,10 +1,12 @@
 import ./game { Game }
+import ./reading
 import ./sitting
 import ./views/ending { Guessing, Reveal }
 import ./views/home { Home }
 import ./views/journal { Journal }
 import ./views/looking_back { LookingBack }
 import ./views/secrets { Drawing, PrivateLook }
+import ./views/strings { Strings }
 import ./views/telling { Telling }
 import ./views/top_bar { TopBar }
 
@@ -35,9 +37,12 @@ view Play(current: Game) {
 view Afterward(current: Game) {
   dealt = current.revealed_deal() else return
   guesses = current.revealed_guesses() else return
+  hunches = current.revealed_hunches() else return
+  beads = reading.beads(current.story, hunches, dealt.hopes)
 
   <Reveal ending={current.story.scene()} dealt={dealt} guesses={guesses}/>
   <LookingBack told={current.story} dealt={dealt}/>
+  <Strings beads={beads} hopes={dealt.hopes} guesses={guesses}/>
   <div class="again">
     <button class="go" on.click={sitting.play_again()}>"Swap seats and deal again"</button>
     <button class="ghost" on.click={sitting.leave()}>"Back to the tales"</button>

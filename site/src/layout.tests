@@ -137,6 +137,20 @@ test "no hunch moves the button that hides a hope, or makes the card too wide" {
   }
 }
 
+test "the strings of beads fit, with the longest hunch and the widest names" {
+  set_time_limit(120s)
+  name = "W".repeat(16)
+  tab = open_tab("/")
+  resume(
+    tab,
+    saved_at(:revealed, names: Both { first: name, second: name }, book: :circus, hunch: :shared),
+  )
+  for width in [320, 600, 1000] {
+    tab.resize(width, 568)
+    expect not tab.overflows_horizontally(css("html, .string, .string li"))
+  }
+}
+
 test "going back to the tales shows the tales, on a phone" {
   tab = open_tab("/")
   tab.resize(360, 640)

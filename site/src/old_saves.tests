@@ -1,4 +1,5 @@
-// Saves from before the guesses counted, written out as the page wrote them then.
+// Saves from before the guesses counted, or before hunches, written out as the page wrote them
+// then.
 import test_tabs { BrowserTab, css, open_tab }
 import ./steps { guess, open_guess, reload_unchanged, resume }
 
@@ -57,4 +58,29 @@ test "the shared screen doesn't say whether a marked guess answers the guesser's
   expect tab.screen() == open_old_save(none, `{"first":"stays"}`, adas: "love").screen()
   open_guess(tab, "Ada")
   expect tab.has_text(css("dialog"), "Your guess is “Ines stays”.")
+}
+
+test "one from before hunches has none on any bead" {
+  tab = open_old_save(`{"first":"kept","second":"returns"}`, `{}`, adas: "returns")
+  expect tab.texts(css(".string .held")) == List.filled(12, "No hunch")
+  expect tab.texts(css(".string h3")) == ["Ada read Ben at the end", "Ben read Ada at the end"]
+}
+
+test "one from halfway through has no hunches so far, and takes them from there on" {
+  tab = open_tab("/")
+  resume(
+    tab,
+    `{"names":{"first":"Ada","second":"Ben"},"book":"tern_point","playing":{`
+      + `"hopes":{"first":"leaves","second":"kept"},"has_drawn":{"first":true,"second":true},`
+      + `"turns":[[{"left":2,"right":4},4],[{"left":8,"right":10},10]],`
+      + `"offer":{"left":11,"right":16},"hidden_guesses":{}},"picks":{"cards":[11],"guesses":{}}}`,
+  )
+
+  steps.press_hunch(tab, "Ada", "House kept")
+  tab.click("Let it happen")
+  for (chosen, refused) in steps.wedding_story[3..] { steps.play(tab, chosen, refused) }
+  steps.guess_and_turn_over(tab)
+  expect tab.texts(css(".first .held"))
+    == List<Text>.filled(2, "No hunch") + List<Text>.filled(4, "“House kept”, right")
+  expect tab.texts(css(".second .held")) == List.filled(6, "No hunch")
 }
