@@ -41,7 +41,7 @@ view Afterward(current: Game) {
   beads = reading.beads(current.story, hunches, dealt.hopes)
 
   <Reveal ending={current.story.scene()} dealt={dealt} guesses={guesses}/>
-  <LookingBack told={current.story} dealt={dealt}/>
+  <LookingBack told={current.story} dealt={dealt} beads={beads}/>
   <Strings beads={beads} hopes={dealt.hopes} guesses={guesses}/>
   <div class="again">
     <button class="go" on.click={sitting.play_again()}>"Swap seats and deal again"</button>

@@ -64,6 +64,10 @@ test "one from before hunches has none on any bead" {
   tab = open_old_save(`{"first":"kept","second":"returns"}`, `{}`, adas: "returns")
   expect tab.texts(css(".string .held")) == List.filled(12, "No hunch")
   expect tab.texts(css(".string h3")) == ["Ada read Ben at the end", "Ben read Ada at the end"]
+  expect tab.texts(css(".review h2, .misreading")) == [
+    "Turn 4 was the last when both hopes could still come true",
+    "Ben had no hunch. Ada’s hope had shown in 0 of 4 moves.",
+  ]
 }
 
 test "one from halfway through has no hunches so far, and takes them from there on" {

@@ -71,3 +71,17 @@ pub fn sum_up(string: [Bead], is_guess_right: Bool) -> Reading {
   start = if string.find_last_where(bead => not bead.is_right) is some(i) { i + 1 } else { 0 }
   if string.get(start) is some(bead) { :read_from(bead.move.turn) } else { :read_at_the_end }
 }
+
+// How many moves the friend had made before a move, and how many of those showed their hope.
+pub data Evidence { shown: Int, moves: Int }
+
+pub fn evidence_before(all: [Bead], number: Int) -> Evidence {
+  require 0 <= number < all.size
+  spec friend = all[number].move.player.other()
+  claim result.moves == all[..number].count(bead => bead.move.player == friend)
+  claim result.shown
+    == all[..number].count(bead => bead.move.player == friend and bead.showing == :showed)
+
+  earlier = string_of(all[..number], all[number].move.player.other())
+  Evidence { shown: earlier.count(bead => bead.showing == :showed), moves: earlier.size }
+}

@@ -1,6 +1,7 @@
 // Looking back over a finished story, with both hopes on the table.
 import ./deal { Deal, grants_both }
 import ./map { Scene, endings, exits, is_route, leads_to, opening, route_between }
+import ./moves { move_at }
 import ./story { Story, Turn, scene_after }
 
 // A turn is open if either option that its player received leads to an ending that grants both
@@ -89,6 +90,10 @@ pub fn Miss.was_offered(self, told: Story) -> Bool {
   told.turns[@turns_kept].received.has(@turning())
 }
 
+// The number of the move that put the agreement out of reach: the offer that held the turning back,
+// or the choice that turned it down.
+pub fn Miss.losing_move(self, told: Story) -> Int { 2 * @turns_kept + Int(@was_offered(told)) }
+
 // The review never blames a turn for a loss that wasn't one: however play had gone on from an
 // option of a later turn, it couldn't have granted both hopes. This is said of the map's routes
 // themselves, and not of `leads_to`, which the code uses.
@@ -114,4 +119,18 @@ pub proof fn the_slip_is_in_the_last_open_turn(told: Story, dealt: Deal) {
   fork = scene_after(told.turns, last_open_turn(told, dealt) - 1)
   map.exits_lead_outward(fork)
   prove leads_to(fork, dealt.agreement)
+}
+
+// The hunch that the review gives is that of a move which really lost it: one made in the turn that
+// it names, by a player who had a way to the agreement in front of them, and picked none.
+pub proof fn the_losing_move_gave_up_the_agreement(told: Story, dealt: Deal) {
+  require told.is_over()
+  claim if nearest_miss(told, dealt) is some(miss) {
+    move = move_at(told, miss.losing_move(told))
+    move.turn == last_open_turn(told, dealt)
+      and (any scene in move.options { leads_to(scene, dealt.agreement) })
+      and (every scene in move.picked { not leads_to(scene, dealt.agreement) })
+  }
+
+  the_slip_is_in_the_last_open_turn(told, dealt)
 }

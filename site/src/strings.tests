@@ -1,4 +1,4 @@
-// "How you read each other", after the wedding.
+// "How you read each other", and what the review says of hunches, after the wedding.
 import test_tabs { BrowserTab, css }
 import ./steps { begin_with_hopes, guess, press_hunch }
 
@@ -69,7 +69,7 @@ test "each bead has the hunch held at its move, and what it showed, with or with
     "Showed it",
   ]
   expect tab.texts(css(".second .held")) == List.filled(6, "“Ines leaves”, right")
-  expect tab.count(css(".string .right")) == 9
+  expect tab.count(css(".string .right")) == 9 and tab.count(css(".misreading")) == 0
   steps.reload_unchanged(tab)
 }
 
@@ -108,4 +108,26 @@ test "a run begins at a move of the player's own, and again after a move that br
   ])
   guess_and_reveal(tab, "House kept", "Ines leaves")
   expect tab.texts(css(".string h3")) == ["Ada read Ben from turn 1", "Ben read Ada from turn 4"]
+}
+
+test "the review gives the hunch at the losing offer, and not one that was marked just after it" {
+  tab = play_the_wedding("returns", "sold", [
+    press(1, "Ada", "A romance"), press(7, "Ada", "House sold"),
+  ])
+  steps.guess_and_turn_over(tab)
+  expect tab.texts(css(".review h2, .misreading")) == [
+    "Turn 3 was the last when both hopes could still come true",
+    "Ada’s hunch was “A romance”, which was wrong. Ben’s hope had shown in 1 of 3 moves.",
+  ]
+  expect tab.has_text(css(".cause"), "held back “Lighter by the boatload”")
+  expect tab.texts(css(".first .showing")) == List.filled(6, "No way to show it")
+}
+
+test "the review says so when the losing choice was made with the right hunch" {
+  tab = play_the_wedding("leaves", "sold", [press(0, "Ben", "Ines leaves")])
+  steps.guess_and_turn_over(tab)
+  expect tab.texts(css(".review h2, .misreading")) == [
+    "Turn 6 was the last when both hopes could still come true",
+    "Ben’s hunch was right. Ada’s hope had shown in 3 of 6 moves.",
+  ]
 }

@@ -1,6 +1,7 @@
 // The review: when both hopes were last in reach, and the story that was nearly told.
 import ../deal { Deal }
 import ../hopes { Hope }
+import ../reading { Bead, Evidence, evidence_before }
 import ../review { Miss, last_open_turn, nearest_miss }
 import ../sitting { name_of }
 import ../story { Story }
@@ -8,7 +9,7 @@ import ./cradle { Cradle }
 import ./story_map { Agreement, MissedRoute, StoryMap, TurnMarker }
 import ./tags { HopeTag, Leanings }
 
-pub view LookingBack(told: Story, dealt: Deal) {
+pub view LookingBack(told: Story, dealt: Deal, beads: [Bead]) {
   last_turn = last_open_turn(told, dealt)
   missed = nearest_miss(told, dealt)
 
@@ -37,6 +38,7 @@ pub view LookingBack(told: Story, dealt: Deal) {
       if missed is some(miss) {
         <h2>"Turn {last_turn} was the last when both hopes could still come true"</h2>
         <p class="prose cause">{slip(told, miss)}</p>
+        <p class="prose misreading">{misreading(beads, miss.losing_move(told))}</p>
         <NearlyTold miss={miss} dealt={dealt}/>
       } else {
         <h2>"Both hopes stayed in reach right up to turn {last_turn}"</h2>
@@ -63,6 +65,20 @@ fn slip(told: Story, miss: Miss) -> Text {
   }
 
   "{move}, which could have given you both what you hoped for."
+}
+
+// What the player who made that move suspected, and how much they had to go on.
+fn misreading(beads: [Bead], losing_move: Int) -> Text {
+  bead = beads[losing_move]
+  (name, friend) = (name_of(bead.move.player), name_of(bead.move.player.other()))
+  hunch = match bead.hunch {
+    none => "{name} had no hunch."
+    some(_) if bead.is_right => "{name}’s hunch was right."
+    some(hope) => "{name}’s hunch was “{sitting.words.label(hope)}”, which was wrong."
+  }
+
+  Evidence { shown, moves } = evidence_before(beads, losing_move)
+  "{hunch} {friend}’s hope had shown in {shown} of {moves} moves."
 }
 
 view NearlyTold(miss: Miss, dealt: Deal) {
