@@ -6,9 +6,11 @@ import json { Json }
 import ./deal { Deal }
 import ./hopes { Hope }
 import ./map { Scene }
+import ./moves
 import ./players { Both, Player }
 import ./story { Offer, Story, Turn }
 
+part hindsight
 part secrecy
 
 pub type Stage = drawing | telling | guessing | revealed

@@ -80,7 +80,8 @@ pub fn hides_a_guess(take game: Game, player: Player, other_guess: Hope, move: M
 
 // Whether two games are the same but for this player's hunch, and the hunches at past moves.
 fn differ_only_in_hunches(game: Game, twin: Game, player: Player) -> Bool {
-  twin == Game { ..game, hunches: twin.hunches, past_hunches: twin.past_hunches }
+  twin.story == game.story
+    and twin == Game { ..game, hunches: twin.hunches, past_hunches: twin.past_hunches }
     and twin.hunches.of(player.other()) == game.hunches.of(player.other())
 }
 
