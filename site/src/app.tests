@@ -88,6 +88,18 @@ test "marking an event tries it on the string, and unmarking it lets go" with te
   expect tab.attribute(css(".cradle"), "aria-label") == before
 }
 
+test "a card says what the hands then show, whichever card is marked meanwhile" with test_tabs {
+  tab = begin_story()
+  for (chosen, refused) in steps.wedding_story[..5] { play(tab, chosen, refused) }
+  offer(tab, "Rice on the jetty", "Four winds")
+  mark(tab, "Four winds")
+  expect tab.texts(css(".tugs")) == [
+    "Marit and Abel would be knotted, and Tomas and Abel close.",
+    "Marit and Abel would be frayed, and Ines and Tomas frayed.",
+  ]
+  expect tab.texts(css(".tag")) == ["frayed", "frayed"]
+}
+
 test "from the third turn, a card names the endings that it rules out" with test_tabs {
   tab = begin_story()
   play(tab, "A third letter", "A room to let")

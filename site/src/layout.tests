@@ -151,6 +151,28 @@ test "the strings of beads fit, with the longest hunch and the widest names" {
   }
 }
 
+test "on the narrowest phone, an event's card has its strings, and the icons of what it rules out" {
+  set_time_limit(120s)
+  tab = steps.begin_with_hopes("leaves", "kept")
+  tab.resize(320, 568)
+  steps.play(tab, "A third letter", "A room to let")
+  expect tab.texts(css(".event:last-child .title, .event:last-child .tugs"))
+    == ["One candle", "Marit and Abel would be close, and Ines and Tomas steady."]
+  for (chosen, refused) in steps.wedding_story[1..3] { steps.play(tab, chosen, refused) }
+  expect tab.texts(css(".event:first-child .title, .event:first-child .closed"))
+    == ["A note in the lid", "The first apple", "Room on the sofa"]
+  for (place, hopes, labels) in [
+    ("first", ".returns + .kept + .friendship", "Ines returns, House kept, A friendship"),
+    ("last", ".returns + .sold + .love", "Ines returns, House sold, A romance"),
+  ] {
+    icons = ".event:first-child .closed:{place}-child .icons"
+    expect tab.count(css("{icons} svg")) == 3 and tab.is_visible(css("{icons} {hopes} svg"))
+    expect tab.attribute(css(icons), "aria-label") == labels
+  }
+
+  expect not tab.overflows_horizontally(css("html, .event"))
+}
+
 test "going back to the tales shows the tales, on a phone" {
   tab = open_tab("/")
   tab.resize(360, 640)

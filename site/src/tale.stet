@@ -38,3 +38,14 @@ pub fn Tale.names(self, pair: Pair) -> Text { "{@cast[pair.low].name} and {@cast
 pub fn Tale.bond(self, pair: Pair, path: [Scene]) -> Bond {
   bond_after(path.flat_map(scene => @events[scene].tugs), pair)
 }
+
+// What an event would make of the strings that it tugs, if it came next after `path`.
+pub fn Tale.foretell(self, path: [Scene], scene: Scene) -> Text {
+  var clauses = List<Text>()
+  for i, tug in @events[scene].tugs {
+    verb = if i == 0 { " would be" } else { "" }
+    clauses.push("{@names(tug.pair)}{verb} {@bond(tug.pair, path + [scene]).name}")
+  }
+
+  clauses.join(", and ") + "."
+}

@@ -28,6 +28,10 @@
 .text { grid-column: 1 / -1; font: 1rem / 1.32 var(--serif) }
 .note { grid-column: 1 / -1; color: #655b6b; font-size: 0.76rem }
 
+.tugs { font: italic 0.88rem / 1.25 var(--serif) }
+.closes { position: relative; display: grid; grid-template-columns: auto 1fr; gap: 0.2rem 0.4rem }
+.closed { display: flex; grid-column: 2; gap: 0.3rem; align-items: center }
+
 .letter {
   display: grid;
   place-items: center;

@@ -11,3 +11,15 @@
   font: 500 0.76rem / 1.5 var(--font-sans);
   white-space: nowrap;
 }
+
+.icons { display: inline-flex; flex: none; gap: 1px }
+
+.icons span {
+  display: grid;
+  place-items: center;
+  width: 1.2rem;
+  height: 1.2rem;
+  border-radius: 50%;
+  background: var(--question);
+  color: var(--ink);
+}

@@ -29,3 +29,14 @@ pub view Leanings(scene: Scene) {
     }
   </span>
 }
+
+// An ending's three hopes, as they are on the map.
+pub view Icons(scene: Scene) {
+  labels = map.leanings(scene).map(hope => sitting.words.label(hope))
+
+  <span class="icons" role="img" aria-label={labels.join(", ")}>
+    for hope in map.leanings(scene) {
+      <span class="{hope.question.name} {hope.name}"><Icon name={icon(hope)}/></span>
+    }
+  </span>
+}

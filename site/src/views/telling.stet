@@ -34,7 +34,7 @@ pub view Telling(told: Story) {
         for i, scene in @options key scene {
           <EventCard
             scene={scene}
-            after={told.scene()}
+            told={told}
             letter={letters[i]}
             is_marked={@marked.has(scene)}
             on.toggle={sitting.toggle_card(scene, @needed)}
