@@ -362,6 +362,17 @@ test "the first screen and \"How to play\" both say what winning takes" with tes
   expect tab.has_text(css("dialog .rules"), rule)
 }
 
+test "\"How to play\" explains hunches, and draws each of the five kinds of string" with test_tabs {
+  tab = begin_story()
+  tab.click("How to play")
+  expect tab.has_text(css("dialog .rules"), "you may mark a hunch")
+  kinds: List<Text> = ["frayed", "slack", "steady", "close", "knotted"]
+  expect tab.texts(css(".string-key li")) == kinds
+  for kind in kinds {
+    expect tab.texts(css(".string-key li:has(.loop.{kind})")) == [kind]
+  }
+}
+
 test "reading the rules halfway through an offer doesn't lose it" with test_tabs {
   tab = begin_story()
   mark(tab, "A room to let")

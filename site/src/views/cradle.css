@@ -43,3 +43,24 @@ text { fill: var(--paper); dominant-baseline: middle }
   stroke: var(--cloth);
   stroke-width: 7;
 }
+
+.string-key { margin-top: 1.4rem; padding-top: 1.2rem; border-top: 1px solid var(--seam) }
+.string-key h2 { margin-bottom: 0.3rem; font-size: 1.25rem }
+
+.string-key ul {
+  display: grid;
+  grid-template-columns: repeat(auto-fit, minmax(6.5rem, 1fr));
+  gap: 0.8rem;
+  padding: 0.8rem 0 0;
+  list-style: none;
+}
+
+.string-key li { margin: 0; font: italic 1.1rem / 1.6 var(--serif); text-align: center }
+
+.string-key svg {
+  display: block;
+  width: 100%;
+  border-radius: 0.6rem;
+  background: var(--night);
+  stroke-linecap: round;
+}

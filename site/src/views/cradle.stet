@@ -39,6 +39,27 @@ pub view Cradle(words: Tale, path: [Scene]) {
   </svg>
 }
 
+// Each kind of string, as it's drawn between the two hands at the top.
+pub view StringKey() {
+  <section class="string-key">
+    <h2>"The five kinds of string"</h2>
+    <p class="aside">
+      "A string shows how two characters stand. Events pull it tighter or let it go, from frayed to "
+      "knotted."
+    </p>
+    <ul>
+      for bond in Bond.all {
+        <li>
+          <svg viewBox="-150 -212 300 116" aria-hidden="true">
+            <Loop pair={pairs[0]} bond={bond}/>
+          </svg>
+          {bond.name}
+        </li>
+      }
+    </ul>
+  </section>
+}
+
 view Loop(pair: Pair, bond: Bond) {
   <g class="loop {bond.name}">
     for i, strand in figure.strands(pair, bond) key i {

@@ -36,13 +36,13 @@ h1 { font-size: clamp(2.3rem, 4.6vw, 3.8rem); line-height: 1; scroll-margin-top:
 
 .rules {
   display: grid;
-  grid-template-columns: repeat(auto-fit, minmax(min(13rem, 100%), 1fr));
-  gap: 1.2rem 2.5rem;
+  grid-template-columns: repeat(auto-fit, minmax(min(11rem, 100%), 1fr));
+  gap: 1.2rem 1.6rem;
   padding: 0;
   list-style: none;
   color: var(--faint);
 }
 
 .rules li { counter-increment: rule }
-.rules h2 { margin-bottom: 0.3rem; color: var(--paper); font-size: 1.35rem }
+.rules h2 { margin-bottom: 0.3rem; color: var(--paper); font-size: 1.25rem }
 .rules h2::before { content: counter(rule) ". "; color: var(--string) }

@@ -71,6 +71,11 @@ pub view Rules() {
       "for it. From turn 3, endings start to close."
     </li>
     <li>
+      <h2>"Try a hunch"</h2>
+      "On your hope card you may mark a hunch at your friend’s hope, and see which events keep both "
+      "open. Change or clear it at any look. It isn’t a move or a guess, and is secret until the reveal."
+    </li>
+    <li>
       <h2>"Guess in secret"</h2>
       "After the ending, guess your friend’s hope. Winning takes both hopes coming true, and both "
       "guesses being right."

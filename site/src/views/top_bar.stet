@@ -4,6 +4,7 @@ import ../game { Stage }
 import ../players { Player }
 import ../sitting { name_of }
 import ../story { Story }
+import ./cradle { StringKey }
 import ./home { Rules }
 import ./journal { Journal }
 import ./secrets { ask_to_look }
@@ -54,7 +55,10 @@ pub view TopBar(stage: Stage, told: Story) {
       </button>
       match panel {
         :journal => <Journal told={told}/>
-        :rules => <Rules/>
+        :rules => {
+          <Rules/>
+          <StringKey/>
+        }
       }
     </dialog.Dialog>
   }
