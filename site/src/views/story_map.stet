@@ -10,7 +10,10 @@ import ./tags
 const ring_radii = [0.0, 40.0, 76.0, 109.0, 142.0, 175.0, 208.0]
 const ring_shifts = [0.0, 0.25, 0.5, 0.0, 0.0, 0.0, 0.0]
 const bead_radius = 238.0
-const title_radius = 270.0
+const title_radius = 275.0
+
+// The angle between an ending's beads, in degrees.
+const bead_spacing = 9.4
 
 fn bearing(scene: Scene) -> F64 {
   ring = map.scenes_in(map.ring(scene))
@@ -62,7 +65,7 @@ pub view StoryMap(told: Story, lit: [Scene], children: view()) {
 view Ending(scene: Scene, is_bright: Bool) {
   <g class="ending" class.bright={is_bright}>
     for i, hope in map.leanings(scene) key hope {
-      at = polar(bead_radius, bearing(scene) + F64(i - 1) * 9.4)
+      at = polar(bead_radius, bearing(scene) + F64(i - 1) * bead_spacing)
       <g class="bead {hope.question.name} {hope.name}" transform="translate({at.svg()})">
         <title>{sitting.words.label(hope)}</title>
         <circle r="18.5"/>
@@ -100,17 +103,21 @@ pub view MissedRoute(route: [Scene]) {
   <path class="missed" d={line(route)}/>
 }
 
-// A loop of gold round an ending's beads.
+// A loop of gold round an ending's beads. It bends with the rim, to keep clear of the title.
 pub view Agreement(scene: Scene) {
-  <rect
-    class="agreement"
-    x="-63"
-    y={-bead_radius - 23.0}
-    width="126"
-    height="49"
-    rx="24"
-    transform="rotate({bearing(scene).to_fixed(0)})"
-  />
+  <path class="agreement" d={loop_round_beads()} transform="rotate({bearing(scene).to_fixed(0)})"/>
+}
+
+fn loop_round_beads() -> Text {
+  reach = 22.5
+  (outer, inner) = (bead_radius + reach, bead_radius - reach)
+  [
+    "M {polar(outer, -bead_spacing).svg()}",
+    "A {outer} {outer} 0 0 1 {polar(outer, bead_spacing).svg()}",
+    "A {reach} {reach} 0 0 1 {polar(inner, bead_spacing).svg()}",
+    "A {inner} {inner} 0 0 0 {polar(inner, -bead_spacing).svg()}",
+    "A {reach} {reach} 0 0 1 {polar(outer, -bead_spacing).svg()}",
+  ].join(" ")
 }
 
 pub view TurnMarker(turn: Turn, number: Int, is_ringed: Bool) {
