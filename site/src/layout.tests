@@ -173,6 +173,24 @@ test "on the narrowest phone, an event's card has its strings, and the icons of 
   expect not tab.overflows_horizontally(css("html, .event"))
 }
 
+test "the last turn's tags line up alike in every row of the story so far" {
+  set_time_limit(120s)
+  tab = open_tab("/")
+  resume(tab, saved_at(:guessing, book: Book.all[each(0..Book.all.size)]))
+  tab.click("Story so far")
+  wait(1s)
+  for width in [320, 390, 800, 1280] {
+    tab.resize(width, 800)
+    places = [1, 2, 3].map(row => {
+      whole = tab.bounding_box(css(".endings li:nth-child({row})"))
+      tag = tab.bounding_box(css(".endings li:nth-child({row}) .hope-tag:last-child"))
+      (tag.x.round(), (tag.y - whole.y).round())
+    })
+
+    expect places.all(place => place == places[0]) and not tab.overflows_horizontally(css("dialog"))
+  }
+}
+
 test "going back to the tales shows the tales, on a phone" {
   tab = open_tab("/")
   tab.resize(360, 640)

@@ -10,7 +10,15 @@ section {
   border-top: 1px solid var(--seam);
 }
 
-ul { display: grid; gap: 0.4rem; align-content: center; padding: 0; list-style: none }
+ul { display: grid; gap: 0.4rem; align-content: center; padding: 0; list-style: none; container-type: inline-size }
 li { display: flex; flex-wrap: wrap; gap: 0.1rem 0.6rem; justify-content: space-between; margin: 0 }
 li:not(:last-child) { opacity: 0.7 }
 cite { font: italic 1rem var(--serif) }
+
+/* An ending's three tags seldom fit beside it, so they always go below, and all break alike. */
+.endings li { flex-direction: column }
+.endings :global(.leanings) { display: grid; grid-template-columns: repeat(3, 7rem); justify-items: start }
+
+@container (width < 22rem) {
+  .endings :global(.leanings) { grid-template-columns: repeat(2, 7rem) }
+}

@@ -17,7 +17,7 @@ pub view Journal(told: Story) {
           <h3>"{i + 1}. {chapter.title}"</h3>
           <p class="prose">"{chapter.setting} {sitting.words.events[turn.chosen].text}"</p>
         </div>
-        <ul>
+        <ul class.endings={map.is_ending(turn.chosen)}>
           for scene in told.withheld_from(i) {
             <Clue player={turn.player.other()} verb="held back" scene={scene}/>
           }
