@@ -44,3 +44,8 @@
 }
 
 [aria-pressed="true"] .letter { background: var(--player) }
+
+/* Here three cards may share a row, which leaves no room for an ending beside "Rules out". */
+@media (42rem <= width < 52rem) {
+  .closed { grid-column: 1 / -1 }
+}

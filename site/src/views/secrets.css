@@ -110,6 +110,7 @@ cite { font: 1.1rem / 1.5 var(--serif) }
 .hunch h2 { font-size: 1.15rem }
 .hunch .choices { gap: 0.3rem }
 .hunch .choices button { padding: 0.35rem 0 }
+.hunch .choices :global(.hope-tag) { padding-inline: 0.35rem }
 
 /* The hunch goes beside the hope if there's room. Otherwise the hope shrinks, to keep both in view. */
 @media (width >= 50rem) {
