@@ -3,7 +3,7 @@
 // `revealed_`. The only other way out is the saved form, at the end, which package.stet keeps from
 // the views.
 import json { Json }
-import ./deal { Deal }
+import ./deal { Deal, Pick, replacements }
 import ./hopes { Hope }
 import ./map { Scene }
 import ./moves
@@ -17,9 +17,12 @@ pub type Stage = drawing | telling | guessing | revealed
 
 pub const no_guesses: Both<Hope?> = Both { first: none, second: none }
 const no_hunches: Both<Hope?> = Both { first: none, second: none }
+const none_put_back: Both<Hope?> = Both { first: none, second: none }
 
 pub type Game {
   dealt: Deal,
+  // The hope that each player was first dealt, if they've drawn another.
+  put_back: Both<Hope?> = none_put_back,
   pub readonly story: Story = Story(),
   pub readonly has_drawn: Both<Bool> = Both { first: false, second: false },
   // The player who has the screen to themselves, while the other looks away.
@@ -36,12 +39,15 @@ pub type Game {
   claim @story.is_over() or (@guesses == no_guesses and not @is_turned_over)
   // Nothing happens in the story until both have a hope.
   claim (@has_drawn.first and @has_drawn.second) or @story == Story()
+  // Nobody holds the hope that they put back.
+  claim every player: Player { @put_back.of(player) != @dealt.hopes.of(player) }
 
 pub fn Game.new(dealt: Deal) -> Game {
   claim result.looking is none and result.revealed_deal() is none
   claim result.dealt == dealt and result.story == Story()
   claim not result.has_drawn.first and not result.has_drawn.second
   claim result.hunches.first is none and result.hunches.second is none
+  claim result.put_back.first is none and result.put_back.second is none
 
   Game { dealt }
 }
@@ -65,6 +71,17 @@ pub fn Game.private_hope(self) -> Hope? {
   }
 
   @dealt.hopes.of(try @looking)
+}
+
+// The hope that was put back by the player who's looking. Once the story begins, nobody is told.
+pub fn Game.private_put_back(self) -> Hope? {
+  claim result == match @looking {
+    some(:first) if @stage() == :drawing => @put_back.first
+    some(:second) if @stage() == :drawing => @put_back.second
+    else => none
+  }
+
+  if @stage() == :drawing { @put_back.of(try @looking) } else { none }
 }
 
 pub fn Game.revealed_deal(self) -> Deal? {
@@ -131,6 +148,25 @@ pub fn Game.hide(edit self) {
   }
 
   if @looking.take() is some(player) { @has_drawn.of(player) = true }
+}
+
+// The player who's looking puts their hope back, and takes the replacement at `pick`.
+pub fn Game.draw_another(edit self, pick: Pick) {
+  claim identical(self, Game { ..old self, dealt: @dealt, put_back: @put_back })
+  claim every player: Player {
+    if @stage() == :drawing and @looking == player and old @put_back.of(player) is none {
+      @put_back.of(player) == old @dealt.hopes.of(player)
+        and @dealt.hopes.of(player) == replacements(old @dealt.hopes.of(player))[pick]
+    } else {
+      @put_back.of(player) == old @put_back.of(player)
+        and @dealt.hopes.of(player) == old @dealt.hopes.of(player)
+    }
+  }
+
+  player = @looking else return
+  if @stage() != :drawing or @put_back.of(player) is not none { return }
+  @put_back.of(player) = @dealt.hopes.of(player)
+  @dealt = @dealt.redrawn(player, pick)
 }
 
 fn Game.can_move(self) -> Bool { @stage() == :telling and @looking is none }
@@ -237,6 +273,7 @@ pub data SavedGame {
   hunches: Both<Hope?> = no_hunches,
   // This is none in a save from before there were hunches.
   past_hunches: List<Hope?>? = none,
+  put_back: Both<Hope?> = none_put_back,
 }
 
 SavedGame is Json
@@ -251,6 +288,7 @@ pub fn Game.saved(self) -> SavedGame {
     hidden_guesses: if @is_turned_over { none } else { @guesses },
     hunches: @hunches,
     past_hunches: @past_hunches,
+    put_back: @put_back,
   }
 }
 
@@ -260,6 +298,7 @@ spec fn SavedGame.scene_after(self, played: Int) -> Scene {
 
 spec fn SavedGame.is_legal(self) -> Bool {
   @hopes.first.question != @hopes.second.question
+    and (every player: Player { @put_back.of(player) != @hopes.of(player) })
     and ((@has_drawn.first and @has_drawn.second) or (@turns.is_empty() and @offer is none))
     and (every i, turn in @turns { turn.0.follows(@scene_after(i)) and turn.0.has(turn.1) })
     and (if @offer is some(offer) { offer.follows(@scene_after(@turns.size)) })
@@ -273,6 +312,7 @@ pub fn SavedGame.load(self) -> Game? {
   claim (result is not none) == @is_legal()
   claim if result is some(loaded) {
     loaded.dealt.hopes == @hopes
+      and loaded.put_back == @put_back
       and loaded.has_drawn == @has_drawn
       and loaded.story.turns.size == @turns.size
       and (every i, turn in loaded.story.turns { (turn.received, turn.chosen) == @turns[i] })
@@ -290,7 +330,9 @@ pub fn SavedGame.load(self) -> Game? {
     }
   }
 
-  var loaded = Game { dealt: try Deal.for_hopes(@hopes), has_drawn: @has_drawn }
+  if Player.all.any(player => @put_back.of(player) == @hopes.of(player)) { return none }
+  dealt = try Deal.for_hopes(@hopes)
+  var loaded = Game { dealt, put_back: @put_back, has_drawn: @has_drawn }
   for played, (received, chosen) in @turns {
     invariant loaded.looking is none and not loaded.is_turned_over and loaded.story.offer is none
     invariant loaded.story.turns.size == played
@@ -317,7 +359,8 @@ pub fn SavedGame.load(self) -> Game? {
 }
 
 // Every game loads again just as it was saved, but with nobody looking. Each player has the same
-// hope, and the turns, the holder, the offer, the hunches and the guesses are the same.
+// hope and has put back the same one, and the turns, the holder, the offer, the hunches and the
+// guesses are the same.
 pub proof fn a_saved_game_loads_the_same(game: Game) {
   claim game.saved().load() == Game { ..game, looking: none }
 

@@ -145,3 +145,42 @@ test "a saved game has a hunch or a blank for every move, unless it's from befor
       is none
   }
 }
+
+test "each player can draw another hope once, while they're looking, and their friend keeps theirs" {
+  var game = new_game()
+  game.draw_another(0)
+  expect game == new_game()
+  game.look(:first)
+  for pick in [1, 0] {
+    game.draw_another(pick)
+    expect game.private_hope() == :returns and game.private_put_back() == :leaves
+  }
+
+  game.hide()
+  expect game.private_put_back() is none
+  game.look(:second)
+  expect game.private_hope() == :kept and game.private_put_back() is none
+  game.draw_another(0)
+  game.hide()
+  expect game.dealt == Deal.for_hopes(Both { first: :returns, second: :sold })
+  game.look(:second)
+  expect game.private_hope() == :sold and game.private_put_back() is none
+}
+
+test "nobody draws another hope once the story has begun" {
+  var game = drawn_game()
+  game.look(each(Player.first, Player.second))
+  game.draw_another(0)
+  game.hide()
+  expect game == drawn_game()
+}
+
+test "a saved game keeps the hope that was put back, which can't be the one that's held" {
+  var game = new_game()
+  game.look(:second)
+  game.draw_another(1)
+  game.hide()
+  expect json.decode<SavedGame>(json.encode(game.saved())).load() == game
+  expect SavedGame { ..game.saved(), put_back: Both { first: none, second: :shared } }.load()
+    is none
+}

@@ -5,6 +5,7 @@ part of game
 pub type Move =
   | look(Player)
   | hide
+  | draw_another(Pick)
   | choose(Scene)
   | pass(Offer)
   | set_hunch(Hope?)
@@ -15,6 +16,7 @@ fn Game.make(edit self, move: Move) -> Bool {
   match move {
     :look(player) => @look(player)
     :hide => @hide()
+    :draw_another(pick) => @draw_another(pick)
     :choose(scene) => return @choose(scene)
     :pass(offer) => return @pass(offer)
     :set_hunch(hunch) => @set_hunch(hunch)
@@ -25,26 +27,56 @@ fn Game.make(edit self, move: Move) -> Bool {
   true
 }
 
+// Whether two games are the same but for the hopes that are held, and any that were put back.
+fn differ_only_in_deals(game: Game, twin: Game) -> Bool {
+  twin == Game { ..game, dealt: twin.dealt, put_back: twin.put_back }
+}
+
+// Whether this player holds the same hope in both games, and has put back the same one or none.
+fn drew_alike(game: Game, twin: Game, player: Player) -> Bool {
+  twin.dealt.hopes.of(player) == game.dealt.hopes.of(player)
+    and twin.put_back.of(player) == game.put_back.of(player)
+}
+
 // Makes the same move in two games that differ only in their deals. They still differ only in their
 // deals afterward, so this holds for any run of moves. Nothing has to call it.
-pub fn hides_the_deal(take game: Game, other_deal: Deal, move: Move) -> Bool {
+pub fn hides_the_deal(take game: Game, take twin: Game, player: Player, move: Move) -> Bool {
   claim result
 
-  var twin = Game { ..game, dealt: other_deal }
+  if not differ_only_in_deals(game, twin) { return true }
+  had_drawn_alike = drew_alike(game, twin, player)
   if game.make(move) != twin.make(move) { return false }
-  if twin != Game { ..game, dealt: other_deal } or twin.stage() != game.stage() { return false }
+  if not differ_only_in_deals(game, twin) or twin.stage() != game.stage() { return false }
   if twin.yet_to_guess() != game.yet_to_guess() { return false }
   if twin.private_guess() != game.private_guess() { return false }
   if twin.revealed_guesses() != game.revealed_guesses() { return false }
   if twin.private_hunch() != game.private_hunch() { return false }
   if twin.revealed_hunches() != game.revealed_hunches() { return false }
 
-  // The only things that may tell them apart are your own hope, and the reveal after turn six.
-  may_see_difference =
-    game.looking is some(player) and game.dealt.hopes.of(player) != other_deal.hopes.of(player)
+  // What a player draws next doesn't depend on their friend's hope.
+  if had_drawn_alike and not drew_alike(game, twin, player) { return false }
+
+  // The only things that may tell them apart are your own hope, the one that you put back until the
+  // story begins, and the reveal after turn six.
+  may_see_other_hope =
+    game.looking is some(own) and game.dealt.hopes.of(own) != twin.dealt.hopes.of(own)
+  may_see_other_put_back = game.stage() == :drawing
+    and game.looking is some(own)
+    and game.put_back.of(own) != twin.put_back.of(own)
   is_revealed = game.story.turns.size == 6 and game.is_turned_over
-  (may_see_difference or twin.private_hope() == game.private_hope())
+  (may_see_other_hope or twin.private_hope() == game.private_hope())
+    and (may_see_other_put_back or twin.private_put_back() == game.private_put_back())
     and (is_revealed or twin.revealed_deal() == game.revealed_deal())
+}
+
+// A game in which a player draws another hope, and one in which they don't, are two such games, and
+// their friend drew alike in both.
+pub fn hides_drawing_another(take game: Game, friend: Player, pick: Pick) -> Bool {
+  claim result
+
+  kept = copy game
+  game.draw_another(pick)
+  differ_only_in_deals(game, kept) and (game.looking == friend or drew_alike(game, kept, friend))
 }
 
 // The same game, but if this player has guessed, their guess is `hope`.
@@ -69,6 +101,7 @@ pub fn hides_a_guess(take game: Game, player: Player, other_guess: Hope, move: M
   if twin != game.had_guessed(player, other_guess) or twin.stage() != game.stage() { return false }
   if twin.yet_to_guess() != game.yet_to_guess() { return false }
   if twin.private_hope() != game.private_hope() { return false }
+  if twin.private_put_back() != game.private_put_back() { return false }
   if twin.revealed_deal() != game.revealed_deal() { return false }
   if twin.private_hunch() != game.private_hunch() { return false }
   if twin.revealed_hunches() != game.revealed_hunches() { return false }
@@ -107,6 +140,7 @@ pub fn hides_the_hunches(
   if not differ_only_in_hunches(game, twin, player) or twin.stage() != game.stage() { return false }
   if twin.yet_to_guess() != game.yet_to_guess() { return false }
   if twin.private_hope() != game.private_hope() { return false }
+  if twin.private_put_back() != game.private_put_back() { return false }
   if twin.private_guess() != game.private_guess() { return false }
 
   // The verdict is worked out from these and the story, so no hunch can change it.
