@@ -6,10 +6,10 @@ limits site
 
   // A view that could save a game, make one, or play on a copy of one would have both hopes. So it
   // can only ask these things, and a method that's added later is closed to it too.
-  only site/src/sitting may use site/src/game.stet except site/src/game.Game.stage, site/src/game.Game.private_hope, site/src/game.Game.revealed_deal, site/src/game.Game.yet_to_guess, site/src/game.Game.private_guess, site/src/game.Game.revealed_guesses, site/src/game.Game.private_hunch, site/src/game.Game.revealed_hunches
+  only site/src/sitting may use site/src/game.stet except site/src/game.Game.stage, site/src/game.Game.private_hope, site/src/game.Game.private_put_back, site/src/game.Game.revealed_deal, site/src/game.Game.yet_to_guess, site/src/game.Game.private_guess, site/src/game.Game.revealed_guesses, site/src/game.Game.private_hunch, site/src/game.Game.revealed_hunches
   // The saved game has both hopes.
   only site/src/sitting may use Storage
   // A hope, a hunch or a guess is shown in one place, behind the warning to look away.
-  only site/src/views/secrets may use site/src/game.Game.private_hope, site/src/game.Game.private_guess, site/src/game.Game.private_hunch, site/src/sitting.look, site/src/sitting.set_hunch, site/src/sitting.guess
+  only site/src/views/secrets may use site/src/game.Game.private_hope, site/src/game.Game.private_put_back, site/src/game.Game.private_guess, site/src/game.Game.private_hunch, site/src/sitting.look, site/src/sitting.draw_another, site/src/sitting.set_hunch, site/src/sitting.guess
 
 ui site/

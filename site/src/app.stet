@@ -17,6 +17,9 @@ claim never uses Game.saved except [sitting.save]
 // Every new game comes from the one function that's proved to deal at random.
 claim never uses Game.new except [sitting.deal_hopes]
 
+// Likewise for every hope that's drawn in place of another.
+claim never uses Game.draw_another except [sitting.draw_another]
+
 view Page() {
   <main class="page dark {sitting.book.name}">
     if sitting.playing is some(current) { <Play current={current}/> } else { <Home/> }

@@ -24,7 +24,7 @@ test "a card offers no hunches until both have drawn, or after the ending" {
   ] {
     tab.click(button)
     steps.show_hope(tab, name)
-    expect tab.texts(css("dialog button")) == ["Hide my hope"]
+    expect tab.texts(css("dialog button")) == ["Draw another", "Hide my hope"]
     tab.click("Hide my hope")
   }
 

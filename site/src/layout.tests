@@ -137,6 +137,38 @@ test "no hunch moves the button that hides a hope, or makes the card too wide" {
   }
 }
 
+// Whether this is within the part of a private card that shows without scrolling.
+fn is_in_view(tab: BrowserTab, box: BoundingBox) -> Bool {
+  window = tab.bounding_box(css(".secret"))
+  window.y <= box.y and box.y + box.height <= window.y + window.height + 1.0
+}
+
+test "\"Draw another\" is in view whatever the hope, and doesn't move the button that hides it" {
+  set_time_limit(120s)
+  book = Book.all[each(0..Book.all.size)]
+  (width, height) = each((320, 640), (1280, 800))
+  tab = open_tab("/")
+  tab.resize(width, height)
+  var places = List<BoundingBox>()
+  for hope in Hope.all {
+    hopes = Both { first: hope, second: Hope.all[(Int(hope) + 3) % 9] }
+    resume(tab, saved_at(:drawing, hopes: hopes, book: book))
+    tab.click("Ada has drawn")
+    steps.show_hope(tab, "Ada")
+    wait(1s)
+    expect is_in_view(tab, tab.bounding_box("Draw another"))
+    places.push(tab.bounding_box("Hide my hope"))
+    tab.click("Draw another")
+    wait(1s)
+    expect is_in_view(tab, tab.bounding_box(css(".another p")))
+    expect not tab.overflows_horizontally(css("dialog, .secret"))
+    places.push(tab.bounding_box("Hide my hope"))
+    tab.click("Hide my hope")
+  }
+
+  expect places.all(place => place == places[0])
+}
+
 test "the strings of beads fit, with the longest hunch and the widest names" {
   set_time_limit(120s)
   name = "W".repeat(16)

@@ -58,7 +58,8 @@ pub var playing: Game? = @store.value.load()
 // The cards that are marked on the shared screen, but not yet played.
 pub var marked = @store.value.picks.cards
 
-// This gives every look something to save, so a save that fails after one doesn't point to a hunch.
+// This gives every look something to save, so a save that fails after one doesn't point to a hunch,
+// or to a hope that was put back.
 var cards_put_away = @store.value.cards_put_away
 
 // This outlasts the refused save, which is written over at once.
@@ -129,6 +130,15 @@ pub fn look(player: Player) { change(current => current.look(player)) }
 pub fn hide() {
   change(current => current.hide())
   @cards_put_away += 1
+}
+
+// Either replacement is as likely as the other.
+pub fn draw_another() {
+  claim before Game.draw_another(_, pick) {
+    last Random.below(count) returned place and count == 2 and place == pick
+  }
+
+  change(current => current.draw_another(Random.below(2)))
 }
 
 // Marking one card too many lets go of the earliest.

@@ -38,10 +38,11 @@ pub fn begin_story() -> BrowserTab {
 }
 
 // The deal is fixed by way of a saved game.
-pub fn begin_with_hopes(adas: Str, bens: Str) -> BrowserTab {
+pub fn begin_with_hopes(adas: Str, bens: Str, has_drawn: Bool = true) -> BrowserTab {
   tab = open_tab("/")
   hopes = json.fill(`{"first": ?, "second": ?}`, adas, bens)
-  game = `{"hopes": ` + hopes + `, "has_drawn": {"first": true, "second": true}, "turns": []}`
+  drawn = json.fill(`{"first": ?, "second": ?}`, has_drawn, has_drawn)
+  game = `{"hopes": ` + hopes + `, "has_drawn": ` + drawn + `, "turns": []}`
   tab.store(
     :session,
     "sitting",

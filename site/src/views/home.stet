@@ -58,7 +58,8 @@ pub view Rules() {
     <li>
       <h2>"Draw a hope"</h2>
       "Nine endings ring the story’s map, and three grant your hope. Just one of those grants your "
-      "friend’s too. Talk all you like, but never name your hope."
+      "friend’s too. Until the story begins, you may put yours back and draw another, once. Talk all "
+      "you like, but never name your hope."
     </li>
     <li>
       <h2>"Choose, then offer"</h2>

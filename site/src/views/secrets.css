@@ -54,7 +54,7 @@ h2 { font-size: 2.1rem; line-height: 1.15 }
   display: grid;
   grid-template-rows: minmax(0, 1fr) auto;
   gap: 1rem;
-  height: min(29rem, 100dvh - 6rem);
+  height: min(34rem, 100dvh - 6rem);
 }
 
 /* A hunch makes the card longer, so scrolling past its end mustn't move the shared screen. */
@@ -104,6 +104,19 @@ h2 { font-size: 2.1rem; line-height: 1.15 }
 .granting { display: grid; gap: 0.7rem; padding: 0; list-style: none }
 .granting li { display: grid; justify-items: center }
 cite { font: 1.1rem / 1.5 var(--serif) }
+
+.another { display: grid; place-items: center; min-height: 2.5rem }
+
+.another button {
+  height: 2.5rem;
+  padding-inline: 1rem;
+  border: 1px solid var(--player);
+  border-radius: 2rem;
+  background: none;
+  color: var(--player);
+}
+
+.another button:hover { background: var(--seam) }
 
 .hunch, .outlook { display: grid; gap: 0.4rem; align-content: start; width: 100% }
 .hunch { padding: 0.6rem 0.25rem; border-radius: 0.8rem; background: var(--night) }

@@ -1,5 +1,6 @@
 // The private cards, which are shown while the other player looks away. One has a hope and a hunch,
 // and the other a guess.
+import icons { Icon }
 import widgets/dialog
 import ../deal { partners }
 import ../game { Game }
@@ -72,7 +73,9 @@ pub view PrivateLook(current: Game) {
       <ShownCard card={card}>
         match card {
           :hope => <OwnHope hope={hope}>
-            if current.stage() == :telling {
+            if current.stage() == :drawing {
+              <DrawAnother put_back={current.private_put_back()}/>
+            } else if current.stage() == :telling {
               <Hunch
                 friend={player.other()}
                 own={hope}
@@ -138,7 +141,7 @@ view ShownCard(card: Card, children: view()) {
 }
 
 view OwnHope(hope: Hope, children: view()) {
-  <HopeCard heading="Your secret hope" hope={hope}/>
+  <HopeCard key={hope} heading="Your secret hope" hope={hope}/>
   children()
   <p class="aside">
     "These three endings grant it. Just one of them grants your friend’s hope too."
@@ -148,6 +151,16 @@ view OwnHope(hope: Hope, children: view()) {
       <li><cite>{sitting.words.title_of(ending)}</cite><Leanings scene={ending}/></li>
     }
   </ul>
+}
+
+view DrawAnother(put_back: Hope?) {
+  <div class="another" role="status">
+    if put_back is some(hope) {
+      <p>"You put back “{sitting.words.label(hope)}”."</p>
+    } else {
+      <button on.click={sitting.draw_another()}><Icon name={icons.shuffle}/>"Draw another"</button>
+    }
+  </div>
 }
 
 view Hunch(friend: Player, own: Hope, hunch: Hope?, told: Story) {
