@@ -148,7 +148,7 @@ test "a card is put away as ever after drawing another, which buys no time" {
   open_card(tab, "Ada")
   wait(20s)
   tab.click("Draw another")
-  expect tab.is_focused(css(".secret"))
+  expect tab.is_focused(css(".scroller"))
   match each(0..3) {
     0 => tab.press("escape")
     1 => wait(10s)

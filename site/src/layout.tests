@@ -139,8 +139,8 @@ test "no hunch moves the button that hides a hope, or makes the card too wide" {
 
 // Whether this is within the part of a private card that shows without scrolling.
 fn is_in_view(tab: BrowserTab, box: BoundingBox) -> Bool {
-  window = tab.bounding_box(css(".secret"))
-  window.y <= box.y and box.y + box.height <= window.y + window.height + 1.0
+  tab.bounding_box(css(".scroller")).y <= box.y
+    and box.y + box.height <= tab.bounding_box(css(".more")).y
 }
 
 test "\"Draw another\" is in view whatever the hope, and doesn't move the button that hides it" {

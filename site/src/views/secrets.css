@@ -53,13 +53,41 @@ h2 { font-size: 2.1rem; line-height: 1.15 }
 .shown {
   display: grid;
   grid-template-rows: minmax(0, 1fr) auto;
-  gap: 1rem;
-  height: min(34rem, 100dvh - 6rem);
+  gap: 0.25rem;
+  height: min(35rem, 100dvh - 6rem);
 }
 
 /* A hunch makes the card longer, so scrolling past its end mustn't move the shared screen. */
-.shown .secret { overflow-y: auto; overscroll-behavior: contain }
+.scroller {
+  --more-height: 1.75rem;
+  display: flex;
+  flex-direction: column;
+  overflow-y: auto;
+  overscroll-behavior: contain;
+  scroll-padding-bottom: var(--more-height);
+}
+
+.scroller .secret { position: relative; flex: 1 0 auto }
 .shown .go { justify-self: center }
+
+/* "More below" sticks to the foot of the card. A blank follows the card's last line, and covers those
+   words once that line is in view. So nothing has to be measured. */
+.more, .scroller .secret::after { height: var(--more-height); background: var(--cloth) }
+.scroller .secret::after { content: ""; position: absolute; inset: 100% 0 auto; z-index: 1 }
+
+.more {
+  position: sticky;
+  bottom: 0;
+  display: flex;
+  flex: none;
+  gap: 0.3em;
+  align-items: center;
+  justify-content: center;
+  border-top: 2px solid var(--cloth);
+  box-shadow: inset 0 1px var(--gold);
+  color: var(--gold);
+  font-weight: 600;
+}
 
 @media (width < 30rem) {
   .shown { height: min(37rem, 100dvh - 6rem) }
@@ -101,7 +129,7 @@ h2 { font-size: 2.1rem; line-height: 1.15 }
 }
 
 .wish { font: italic 1.6rem / 1.2 var(--serif); text-wrap: balance }
-.granting { display: grid; gap: 0.7rem; padding: 0; list-style: none }
+.granting { display: grid; gap: 0.7rem; align-content: start; padding: 0; list-style: none }
 .granting li { display: grid; justify-items: center }
 cite { font: 1.1rem / 1.5 var(--serif) }
 

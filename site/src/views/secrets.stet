@@ -135,7 +135,10 @@ view ShownCard(card: Card, children: view()) {
   }
 
   <div class="shown">
-    <div class="secret" tabindex="0" autofocus>children()</div>
+    <div class="scroller" tabindex="0" autofocus>
+      <div class="secret">children()</div>
+      <p class="more" aria-hidden="true">"More below"<Icon name={icons.chevrons_down}/></p>
+    </div>
     <button class="go" on.click={put_away()}>"Hide my {card.name}"</button>
   </div>
 }
