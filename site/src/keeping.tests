@@ -134,3 +134,46 @@ test "a save takes the same room whatever the hunches, so they can't be what fil
 
   expect sizes.size == 1
 }
+
+test "whether a failed save is reported doesn't depend on whether a hope was put back" {
+  was_dismissed = each(false, true)
+  var screens = List<Text>()
+  for draws_another in [false, true] {
+    tab = steps.begin_with_hopes("leaves", "kept", has_drawn: false)
+    tab.set_storage_full(true)
+    _ = steps.draw(tab, "Ada")
+    if was_dismissed { tab.click("Dismiss") }
+    tab.click("Ada has drawn")
+    steps.show_hope(tab, "Ada")
+    if draws_another { tab.click("Draw another") }
+    tab.click("Hide my hope")
+    screens.push(tab.screen())
+  }
+
+  expect screens[0] == screens[1]
+}
+
+test "the longest game's save takes the same room whether or not hopes were put back" {
+  tab = open_tab("/")
+  var sizes = Set<Int>()
+  name = "\u{1}".repeat(16)
+  for put_back in [
+    Both<Hope?> { first: none, second: none },
+    Both<Hope?> { first: :leaves, second: :farewell },
+  ] {
+    resume(
+      tab,
+      saved_at(
+        :guessed,
+        names: Both { first: name, second: name },
+        hopes: Both { first: :returns, second: :friendship },
+        hunch: :friendship,
+        put_back: put_back,
+      ),
+    )
+    tab.click("Turn over the hopes")
+    sizes.add((tab.stored(:session, "sitting") else panic("the sitting is saved")).size)
+  }
+
+  expect sizes.size == 1
+}

@@ -87,6 +87,7 @@ pub fn saved_at(
   hopes: Both<Hope> = Both { first: :stays, second: :kept },
   book: Book = :tern_point,
   hunch: Hope? = none,
+  put_back: Both<Hope?> = Both { first: none, second: none },
 ) -> Text {
   guesses: Both<Hope?> = Both { first: :love, second: :sold }
   game = SavedGame {
@@ -98,6 +99,7 @@ pub fn saved_at(
     hidden_guesses: if screen == :guessed { guesses } else { none },
     hunches: Both { first: hunch, second: hunch },
     past_hunches: List.filled(2 * screen.turns_played + Int(screen == :choosing), hunch),
+    put_back,
   }
 
   json.encode(Stored { names, book, playing: if screen == :home { none } else { game } })
