@@ -11,6 +11,7 @@ import ./players { Both, Player }
 import ./story { Offer, Story, Turn }
 
 part hindsight
+part one_chance
 part secrecy
 
 pub type Stage = drawing | telling | guessing | revealed
