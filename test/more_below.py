@@ -19,13 +19,6 @@ IS_END_IN_VIEW = """document.querySelector(".granting, .guess .aside").getBoundi
   <= document.querySelector(".more").getBoundingClientRect().top + 1"""
 
 
-def resize(tab, width, height):
-    tab.call(
-        "Emulation.setDeviceMetricsOverride",
-        width=width, height=height, deviceScaleFactor=1, mobile=False,
-    )
-
-
 def scroll_by(tab, distance):
     tab.evaluate(f"document.querySelector('.scroller').scrollBy(0, {distance})")
 
@@ -42,15 +35,15 @@ def show(tab, button, card="hope"):
 
 
 with open_tab() as tab:
-    resize(tab, 320, 640)
+    tab.resize(320, 640)
     tab.deal("shared", "love", "circus")
     show(tab, "Ada, draw your hope")
     check(tab, "a long wish on a small phone", True)
-    resize(tab, 1280, 800)
+    tab.resize(1280, 800)
     check(tab, "a long wish in a wide window", False)
     tab.click(text="Hide my hope")
 
-    resize(tab, 390, 844)
+    tab.resize(390, 844)
     tab.begin_story("leaves", "kept")
     show(tab, "Ada’s hope")
     tab.click(".hunch button", text="House shared")
@@ -64,5 +57,5 @@ with open_tab() as tab:
         list(move(tab, f"choice {turn}", [0]))
     show(tab, "Ada, make your guess", "guess")
     check(tab, "a guess on a phone", False)
-    resize(tab, 568, 320)
+    tab.resize(568, 320)
     check(tab, "a guess on a phone that's on its side", True)

@@ -11,6 +11,7 @@ import shutil
 import subprocess
 import tempfile
 import threading
+import types
 
 # Waits until the page has drawn whatever the last step changed.
 SETTLE = """new Promise(done => {
@@ -117,6 +118,28 @@ class Tab:
           found.click()
         }}
         {SETTLE}""")
+
+    def resize(self, width, height):
+        self.call(
+            "Emulation.setDeviceMetricsOverride",
+            width=width, height=height, deviceScaleFactor=1, mobile=False,
+        )
+
+    def box(self, selector, text=""):
+        """Where the first match is in the window, once it has stopped moving."""
+        return types.SimpleNamespace(**self.evaluate(f"""{{
+          for (const animation of document.getAnimations()) animation.finish()
+          const found = [...document.querySelectorAll({json.dumps(selector)})]
+            .find(element => element.textContent.includes({json.dumps(text)}))
+          found.getBoundingClientRect().toJSON()
+        }}"""))
+
+    def tap(self, x, y):
+        """A finger lands on whatever is there. It's wide, so the browser may pick a button nearby."""
+        finger = {"x": x, "y": y, "radiusX": 15, "radiusY": 15}
+        self.call("Input.dispatchTouchEvent", type="touchStart", touchPoints=[finger])
+        self.call("Input.dispatchTouchEvent", type="touchEnd", touchPoints=[])
+        self.evaluate(SETTLE)
 
     def press_tab(self):
         for kind in ["keyDown", "keyUp"]:

@@ -1,0 +1,65 @@
+#!/usr/bin/env python3
+"""A second tap where an event was marked unmarks it, and makes no move."""
+
+from support.chromium import open_tab
+
+
+def marked(tab):
+    return tab.texts("[aria-pressed=true] .title")
+
+
+def is_button_in_view(tab, height):
+    button = tab.box(".move .go")
+    return 0 <= button.top and button.bottom <= height
+
+
+def at_the_foot(tab, title, height):
+    """Scrolls until this event is the lowest thing that can be pressed. Gives a spot near its foot."""
+    # The first scroll shows whether the move's button stands in the way.
+    for _ in range(2):
+        foot = min(height, tab.box(".move .go").top - 12)
+        tab.evaluate(f"scrollBy(0, {tab.box('.event', title).bottom - foot})")
+    event = tab.box(".event", title)
+    assert event.bottom > height - 80, f"{title} isn't at the foot of the window"
+    return event.x + event.width / 2, event.bottom - 35
+
+
+def choose_at_the_foot(tab, width, height):
+    tab.resize(width, height)
+    tab.begin_story("leaves", "kept")
+    for title in ["A room to let", "A third letter", "Pass the string"]:
+        tab.click(text=title)
+    spot = at_the_foot(tab, "A room to let", height)
+    for pause in [0.6, 3]:
+        tab.tap(*spot)
+        assert marked(tab) == ["A room to let"] and is_button_in_view(tab, height)
+        tab.wait(pause)
+        tab.tap(*spot)
+        prompt = tab.texts(".prompt .eyebrow, .prompt h2")
+        assert prompt == ["Turn 1 of 6", "Ada, your turn to hold it. Which happens?"], prompt
+        assert marked(tab) == []
+
+    tab.tap(*spot)
+    tab.wait(1)
+    button = tab.box(".move .go")
+    tab.tap(button.x + button.width / 2, button.y + button.height / 2)
+    assert tab.texts(".latest h2") == ["A room to let"]
+
+
+def offer_at_the_foot(tab, width, height):
+    tab.resize(width, height)
+    tab.begin_story("leaves", "kept")
+    tab.click(text="A man with a tape measure")
+    spot = at_the_foot(tab, "An open return", height)
+    tab.tap(*spot)
+    assert len(marked(tab)) == 2 and is_button_in_view(tab, height)
+    tab.wait(1)
+    tab.tap(*spot)
+    assert tab.texts(".prompt h2") == ["Ben, pick two to offer Ada"], "the string was passed"
+    assert marked(tab) == ["A man with a tape measure"]
+
+
+with open_tab() as tab:
+    for phone in [(390, 844), (390, 664), (360, 640)]:
+        choose_at_the_foot(tab, *phone)
+        offer_at_the_foot(tab, *phone)
