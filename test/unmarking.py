@@ -1,6 +1,8 @@
 #!/usr/bin/env python3
 """A second tap where an event was marked unmarks it, and makes no move."""
 
+import random
+
 from support.chromium import open_tab
 
 
@@ -59,7 +61,44 @@ def offer_at_the_foot(tab, width, height):
     assert marked(tab) == ["A man with a tape measure"]
 
 
+def tap_twice_all_over(tab, width, height, rng):
+    """Whatever the scroll and the spot, a tap that completes a move's marks is undone by another."""
+    tab.resize(width, height)
+    tab.begin_story("leaves", "kept")
+    tab.click(".event")
+    for move in ["an offer", "a choice"]:
+        before, completed = tab.texts(".prompt h2") + marked(tab), 0
+        while completed < 8:
+            # A spot on or just beside an event that isn't marked, and usually near the window's foot.
+            titles = tab.texts("[aria-pressed=false] .title")
+            title = rng.choice(titles)
+            event = tab.box(".event", title)
+            down = rng.choice([rng.uniform(0, event.height), event.height + rng.uniform(-15, 15)])
+            y = height - rng.uniform(1, rng.choice([100, 100, height - 1]))
+            tab.evaluate(f"scrollBy(0, {event.y + down - y})")
+            spot = (event.x + rng.uniform(0, event.width), tab.box(".event", title).y + down)
+            if not 0 < spot[1] < height:
+                continue
+
+            where = f"{move} in a window {width} by {height}, at {spot}"
+            tab.tap(*spot)
+            if len(tab.texts("[aria-pressed=false] .title")) < len(titles):
+                completed += 1
+                assert width >= 672 or is_button_in_view(tab, height), f"no button for {where}"
+            tab.wait(rng.choice([0.6, 3, 60]))
+            tab.tap(*spot)
+            after = tab.texts(".prompt h2") + marked(tab)
+            assert after == before, f"two taps turned {before} into {after}, for {where}"
+
+        tab.click(".event[aria-pressed=false]")
+        tab.click(".move .go")
+
+
 with open_tab() as tab:
     for phone in [(390, 844), (390, 664), (360, 640)]:
         choose_at_the_foot(tab, *phone)
         offer_at_the_foot(tab, *phone)
+
+    rng = random.Random(1)
+    for window in [(390, 844), (320, 568), (667, 375), (342, 192), (844, 390), (1366, 768)]:
+        tap_twice_all_over(tab, *window, rng)
