@@ -81,6 +81,8 @@ def tap_twice_all_over(tab, width, height, rng):
                 continue
 
             where = f"{move} in a window {width} by {height}, at {spot}"
+            # Otherwise Stet would take this and the last round's tap for a double tap, and drop it.
+            tab.wait(1)
             tab.tap(*spot)
             if len(tab.texts("[aria-pressed=false] .title")) < len(titles):
                 completed += 1

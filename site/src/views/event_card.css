@@ -10,13 +10,13 @@
   text-align: start;
   white-space: normal;
   animation: rise 0.45s backwards;
-  transition: translate 0.15s, box-shadow 0.15s;
+  transition: background 0.15s, box-shadow 0.15s;
 }
 
 .event:nth-child(2) { animation-delay: 0.06s }
 .event:nth-child(3) { animation-delay: 0.12s }
 .event:nth-child(4) { animation-delay: 0.18s }
-.event:hover { translate: 0 -2px }
+.event:hover { background: #fffaf0 }
 .event:focus-visible { outline: 2px solid var(--paper); outline-offset: 7px }
 
 .event[aria-pressed="true"] {

@@ -37,7 +37,7 @@ dd { display: flex; flex-wrap: wrap; gap: 0.3rem; margin: 0 }
 .prompt h2 { font-size: 1.65rem; line-height: 1.2; scroll-margin-top: 3rem }
 .prompt .prose { color: var(--faint) }
 .prompt cite { color: var(--paper) }
-.go { grid-area: go }
+.foot { display: grid; grid-area: go }
 
 .options {
   display: grid;
@@ -60,5 +60,16 @@ dd { display: flex; flex-wrap: wrap; gap: 0.3rem; margin: 0 }
   .questions { display: block }
   .telling > :global(.map) { order: 1 }
   .move .options { display: flex; flex-direction: column }
-  .go:enabled { position: sticky; bottom: 0.8rem; box-shadow: 0 0 0 4px var(--night) }
+
+  /* The button has its place before it's needed, so it never comes up under a finger. */
+  .foot {
+    position: sticky;
+    bottom: 0;
+    margin: 0 -0.9rem -0.5rem;
+    padding: 0.5rem 0.9rem;
+    border-top: 1px solid var(--seam);
+    background: var(--night);
+  }
+
+  .prompt h2, .options > :global(*) { scroll-margin-bottom: 5rem }
 }

@@ -41,13 +41,15 @@ pub view Telling(told: Story) {
           />
         }
       </div>
-      <button class="go" disabled={@marked.size < @needed} on.click={sitting.play_cards()}>
-        if @is_choosing {
-          "Let it happen"
-        } else {
-          "Pass the string to {name_of(told.holder.other())}"
-        }
-      </button>
+      <div class="foot">
+        <button class="go" disabled={@marked.size < @needed} on.click={sitting.play_cards()}>
+          if @is_choosing {
+            "Let it happen"
+          } else {
+            "Pass the string to {name_of(told.holder.other())}"
+          }
+        </button>
+      </div>
     </section>
   </div>
 }
