@@ -2,8 +2,24 @@
 """For a second and a half after a private card goes, a press where its closing button was makes no
 move and reveals nothing. A later press works, and so does one elsewhere."""
 
+import collections
+import itertools
+import json
+import random
+
 from support.chromium import open_tab
-from support.presses import finish_story, middle, show
+from support.presses import finish_story, middle, show, spot_in_both, warn
+from support.screens import guess, move
+
+WAYS_TO_GO = {
+    "its button": lambda tab: tab.tap(*middle(tab.box("dialog .go"))),
+    "Escape": lambda tab: tab.press("Escape"),
+    "a click outside": lambda tab: tab.click_at(1, 1),
+    "its time running out": lambda tab: tab.wait(28),
+    "losing the focus": lambda tab: tab.send_to_window("blur"),
+    "leaving the tab": lambda tab: tab.send_to_window("visibilitychange"),
+    "a reload": lambda tab: tab.load(),
+}
 
 
 def let_ben_guess(tab, width, height):
@@ -41,8 +57,109 @@ def click_twice_to_hide(tab, width, height, pause):
     assert tab.texts(".wish") == [], f"a second click revealed the hopes, at {width} by {height}"
 
 
+def ready_to_press(tab):
+    """For each button that can't be undone, a saved game in which it's ready, and a card to open."""
+    tab.begin_story("leaves", "kept")
+    for card in [0, 1]:
+        tab.click(".event", nth=card)
+    yield "Pass the string", tab.saved(), "Ben’s hope"
+    list(move(tab, "the offer", []))
+    tab.click(".event")
+    yield "Let it happen", tab.saved(), "Ada’s hope"
+    finish_story(tab, "leaves", 0)
+    list(guess(tab, "Ben", 0))
+    yield "Turn over the hopes", tab.saved(), "Ben has guessed"
+
+
+def open_and_let_go(tab, saved, card, way):
+    tab.resume(saved)
+    closing = show(tab, card)
+    tab.wait(2)
+    WAYS_TO_GO[way](tab)
+    assert tab.texts("dialog") == [], f"the card stayed after {way}"
+    return closing
+
+
+def scroll_toward(tab, button, y):
+    # From further up, the move's button would stick to the foot of the window.
+    tab.evaluate("scrollTo(0, 10000)")
+    tab.evaluate(f"scrollBy(0, {middle(tab.box('.go', button))[1] - y})")
+    return tab.box(".go", button)
+
+
+def game(tab):
+    return json.loads(tab.saved())["playing"]
+
+
+def press_where_it_was(tab, ready, rng, tried):
+    """Scrolls each button under the closing button's place, where the window allows that."""
+    for (button, saved, card), way in itertools.product(ready, WAYS_TO_GO):
+        closing = open_and_let_go(tab, saved, card, way)
+        spot = spot_in_both(closing, scroll_toward(tab, button, middle(closing)[1]), rng)
+        if not spot:
+            continue
+
+        tried[button, way] += 1
+        before, press = game(tab), rng.choice([tab.tap, tab.click_at])
+        for pause in [0.6, 0.85]:
+            tab.wait(pause)
+            press(*spot)
+            assert game(tab) == before, f"“{button}” took a stray press after {way}"
+        tab.wait(0.55)
+        press(*spot)
+        assert game(tab) != before, f"“{button}” ignored a later press after {way}"
+
+
+def press_elsewhere(tab, ready):
+    tab.resize(390, 844)
+    for (button, saved, card), way in itertools.product(ready, WAYS_TO_GO):
+        closing = open_and_let_go(tab, saved, card, way)
+        before, box = game(tab), scroll_toward(tab, button, middle(closing)[1])
+        tab.wait(0.6)
+        tab.click_at(closing.left - 3, middle(box)[1])
+        assert game(tab) != before, f"“{button}” ignored a press beside the place, after {way}"
+
+
+def press_where_a_hunch_was(tab, ready):
+    """If this were ignored, the friend could feel for where the hunch had been marked."""
+    tab.resize(360, 640)
+    button, saved, card = ready[0]
+    tab.resume(saved)
+    show(tab, card)
+    spot = middle(tab.box(".hunch button", "A farewell"))
+    tab.click_at(*spot)
+    assert tab.texts(".hunch [aria-pressed=true]") == ["A farewell"]
+    tab.press("Escape")
+    scroll_toward(tab, button, spot[1])
+    tab.wait(0.6)
+    tab.click_at(*spot)
+    assert tab.texts(".prompt .who") == ["Ada"], "a press was ignored where the hunch had been"
+
+
+def press_the_next_warning(tab, ready, rng):
+    """The window is made taller, to put the button that shows the next card in that place."""
+    tab.resize(844, 390)
+    _, saved, card = ready[0]
+    closing = open_and_let_go(tab, saved, card, "Escape")
+    tab.resize(844, 610)
+    spot = spot_in_both(closing, warn(tab, "Ada’s hope"), rng)
+    for wishes in [[], ["Ines leaves home for good."]]:
+        tab.click_at(*spot)
+        assert tab.texts(".wish") == wishes, f"the next card showed {tab.texts('.wish')}"
+        tab.wait(1)
+
+
 with open_tab() as tab:
     click_as_the_time_runs_out(tab)
     for window in [(1366, 768), (1280, 800), (1440, 790), (1536, 730)]:
         for pause in [0.6, 1]:
             click_twice_to_hide(tab, *window, pause)
+
+    ready, rng, tried = list(ready_to_press(tab)), random.Random(1), collections.Counter()
+    for window in [(1366, 768), (390, 844), (667, 375), (342, 192)]:
+        tab.resize(*window)
+        press_where_it_was(tab, ready, rng, tried)
+    assert len(tried) == len(ready) * len(WAYS_TO_GO), f"only these were tried: {tried}"
+    press_elsewhere(tab, ready)
+    press_where_a_hunch_was(tab, ready)
+    press_the_next_warning(tab, ready, rng)

@@ -24,9 +24,9 @@ with open_tab() as tab:
     tab.wait(1)
     tab.click(text="Show my hope")
     for _ in range(7):
-        tab.press_tab()
+        tab.press("Tab")
     assert len(tab.texts(".wish")) == 1, "the hope went while the focus was still in the page"
-    tab.press_tab()
+    tab.press("Tab")
     deadline = time.monotonic() + 10
     while tab.evaluate("document.hasFocus()") and tab.texts(".wish"):
         assert time.monotonic() < deadline, "Tab didn't take the focus out of the page"

@@ -103,6 +103,13 @@ class Tab:
         self.evaluate(f"sessionStorage.setItem('sitting', JSON.stringify({json.dumps(saved)}))")
         self.load()
 
+    def saved(self):
+        return self.evaluate("sessionStorage.getItem('sitting')")
+
+    def resume(self, saved):
+        self.evaluate(f"sessionStorage.clear(); sessionStorage.setItem('sitting', {json.dumps(saved)})")
+        self.load()
+
     def begin_story(self, adas, bens, book="tern_point"):
         self.deal(adas, bens, book)
         for name in ["Ada", "Ben"]:
@@ -146,9 +153,10 @@ class Tab:
             self.call("Input.dispatchMouseEvent", type=kind, x=x, y=y, button="left", clickCount=1)
         self.evaluate(SETTLE)
 
-    def press_tab(self):
+    def press(self, key):
+        code, text = {"Tab": (9, ""), "Enter": (13, "\r"), "Escape": (27, "")}[key]
         for kind in ["keyDown", "keyUp"]:
-            self.call("Input.dispatchKeyEvent", type=kind, key="Tab", windowsVirtualKeyCode=9)
+            self.call("Input.dispatchKeyEvent", type=kind, key=key, text=text, windowsVirtualKeyCode=code)
         self.evaluate(SETTLE)
 
     def wait(self, seconds):

@@ -10,6 +10,14 @@ def middle(box):
     return box.x + box.width / 2, box.y + box.height / 2
 
 
+def spot_in_both(one, other, rng):
+    """A spot that's drawn from where two boxes overlap, or None. It keeps off their round corners."""
+    left, right = max(one.left, other.left) + 8, min(one.right, other.right) - 8
+    top, bottom = max(one.top, other.top) + 8, min(one.bottom, other.bottom) - 8
+    if left < right and top < bottom:
+        return rng.uniform(left, right), rng.uniform(top, bottom)
+
+
 def finish_story(tab, adas, adas_guess):
     """Plays to the wedding, where Ada guesses the hope at this place on her card."""
     tab.begin_story(adas, "kept")
