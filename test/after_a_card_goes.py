@@ -39,6 +39,7 @@ def click_as_the_time_runs_out(tab):
     show(tab, "Ben has guessed")
     tab.click(".choices button", text="A romance")
     assert tab.texts(".choices [aria-pressed=true]") == ["A romance"]
+    tab.press("Escape")
 
     let_ben_guess(tab, 1366, 768)
     tab.wait(30)
@@ -120,6 +121,36 @@ def press_elsewhere(tab, ready):
         assert game(tab) != before, f"“{button}” ignored a press beside the place, after {way}"
 
 
+def press_awkwardly(tab, ready):
+    tab.resize(390, 844)
+    button, saved, card = ready[0]
+
+    # A finger presses the closing button from just outside it, and lands there again.
+    tab.resume(saved)
+    closing = show(tab, card)
+    spot, before = (closing.left - 3, middle(closing)[1]), game(tab)
+    tab.tap(*spot)
+    assert tab.texts("dialog") == [], "the tap beside the closing button didn't hide the card"
+    scroll_toward(tab, button, spot[1])
+    tab.wait(0.6)
+    tab.tap(*spot)
+    assert game(tab) == before, "a second tap beside the closing button made the move"
+
+    # A press begins in the second and a half, and ends after it.
+    x, y = middle(closing)
+    for kind in ["mousePressed", "mouseReleased"]:
+        tab.wait(0.6)
+        tab.call("Input.dispatchMouseEvent", type=kind, x=x, y=y, button="left", clickCount=1)
+    tab.wait(0)
+    assert game(tab) == before, "a slow press made the move"
+
+    # A key isn't aimed at any place, wherever the pointer last was.
+    open_and_let_go(tab, saved, card, "its button")
+    tab.evaluate("document.querySelector('.move .go').focus()")
+    tab.press("Enter")
+    assert game(tab) != before, "Enter was ignored"
+
+
 def press_where_a_hunch_was(tab, ready):
     """If this were ignored, the friend could feel for where the hunch had been marked."""
     tab.resize(360, 640)
@@ -161,5 +192,6 @@ with open_tab() as tab:
         press_where_it_was(tab, ready, rng, tried)
     assert len(tried) == len(ready) * len(WAYS_TO_GO), f"only these were tried: {tried}"
     press_elsewhere(tab, ready)
+    press_awkwardly(tab, ready)
     press_where_a_hunch_was(tab, ready)
     press_the_next_warning(tab, ready, rng)

@@ -1,6 +1,7 @@
 import ./game { Game }
 import ./reading
 import ./sitting
+import ./stray
 import ./views/ending { Guessing, Reveal }
 import ./views/home { Home }
 import ./views/journal { Journal }
@@ -20,8 +21,13 @@ claim never uses Game.new except [sitting.deal_hopes]
 // Likewise for every hope that's drawn in place of another.
 claim never uses Game.draw_another except [sitting.draw_another]
 
+// No press makes a move or shows a secret unless it was found to be meant.
+claim before sitting.play_cards() { stray.is_meant returned true }
+claim before sitting.turn_over() { stray.is_meant returned true }
+claim before sitting.look(_) { stray.is_meant returned true }
+
 view Page() {
-  <main class="page dark {sitting.book.name}">
+  <main class="page dark {sitting.book.name}" on.pointerdown={stray.note_press(event)}>
     if sitting.playing is some(current) { <Play current={current}/> } else { <Home/> }
   </main>
 }

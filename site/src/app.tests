@@ -199,6 +199,7 @@ test "a saved game whose hopes can't both come true isn't loaded" with test_tabs
 
 test "until the hopes are turned over, the shared screen reads the same whatever was dealt"
     with test_tabs {
+  set_time_limit(120s)
   one = begin_with_hopes("leaves", "kept")
   other = begin_with_hopes("farewell", "returns")
   for (chosen, refused) in steps.wedding_story {
@@ -222,7 +223,7 @@ test "the ending reveals each hope, whether it came true, and what the other gue
   tab = finish_with_hopes("sold", "love")
   guess(tab, "Ada", "A romance")
   guess(tab, "Ben", "Ines stays")
-  tab.click("Turn over the hopes")
+  steps.turn_over(tab)
   tab.reload()
   expect tab.texts(css(".hope-card .eyebrow")) == ["Ada hoped", "Ben hoped"]
   expect tab.texts(css(".wish"))
@@ -243,7 +244,7 @@ test "the verdict says whose hopes came true, when both guesses are right" with 
   tab = finish_with_hopes(adas, bens)
   guess(tab, "Ada", adas_guess)
   guess(tab, "Ben", bens_guess)
-  tab.click("Turn over the hopes")
+  steps.turn_over(tab)
   expect tab.texts(css(".reveal h2")) == [verdict]
 }
 
@@ -251,7 +252,7 @@ test "right guesses don't win a story that missed the agreement" with test_tabs 
   tab = finish_with_hopes("leaves", "sold")
   guess(tab, "Ada", "House sold")
   guess(tab, "Ben", "Ines leaves")
-  tab.click("Turn over the hopes")
+  steps.turn_over(tab)
   expect tab.texts(css(".reveal h2, .review h2, .nearly li")) == [
     "Only Ada’s hope came true",
     "Turn 6 was the last when both hopes could still come true",
@@ -266,7 +267,7 @@ test "a wrong guess doesn't hold it together, though no agreement was missed" wi
   tab = finish_with_hopes("leaves", "kept")
   guess(tab, "Ada", adas_guess)
   guess(tab, "Ben", bens_guess)
-  tab.click("Turn over the hopes")
+  steps.turn_over(tab)
   expect tab.texts(css(".reveal h2")) == ["Both hopes came true, with some luck"]
   expect tab.has_text(css(".cause"), "no agreement was missed")
 }

@@ -83,7 +83,7 @@ test "a guess stays hidden through a reload, and can be changed" {
   expect tab.texts(css("[aria-pressed=true]")) == ["House kept"]
   tab.click("Hide my guess")
   guess(tab, "Ben", "Ines leaves")
-  tab.click("Turn over the hopes")
+  steps.turn_over(tab)
   expect tab.texts(css(".reveal h2")) == ["You held it together"]
 }
 

@@ -28,7 +28,7 @@ test "a guess that's made before a reload still counts" {
   tab.reload()
   steps.guess(tab, "Ben", "Ines stays")
   tab.reload()
-  tab.click("Turn over the hopes")
+  steps.turn_over(tab)
   expect tab.texts(css(".outcome .prose"))
     == ["It wasn’t to be. Ben guessed “Ines stays”.", "It came true. Ada guessed it."]
 }

@@ -49,7 +49,7 @@ test "a guess that was marked on the shared screen is kept, hidden, and can be c
   tab.click("House kept")
   tab.reload()
   guess(tab, "Ben", "Ines leaves")
-  tab.click("Turn over the hopes")
+  steps.turn_over(tab)
   expect tab.texts(css(".reveal h2")) == ["You held it together"]
 }
 

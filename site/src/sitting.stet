@@ -92,6 +92,11 @@ fn catch_up() {
   @is_story_lost = @is_save_refused
 }
 
+// This isn't part of the story, so it has a key of its own, and nobody is told if it can't be kept.
+pub fn keep_vacated_note(note: Str?) { _ = Storage.set(:session, "vacated", note) }
+
+pub fn vacated_note() -> Text { Storage.get(:session, "vacated") else "" }
+
 pub fn name_of(player: Player) -> Text { players.shown_name(@names, player) }
 
 pub fn rename(player: Player, name: Str) { @names.of(player) = name }

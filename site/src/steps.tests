@@ -160,6 +160,12 @@ pub fn guess(tab: BrowserTab, name: Str, label: Str) {
   tab.click("Hide my guess")
 }
 
+// The button is where "Hide my guess" was, so a press straight after that would be ignored.
+pub fn turn_over(tab: BrowserTab) {
+  wait(2s)
+  tab.click("Turn over the hopes")
+}
+
 // For a test that doesn't mind what's guessed.
 pub fn guess_and_turn_over(tab: BrowserTab) {
   for name in ["Ada", "Ben"] {
@@ -168,7 +174,7 @@ pub fn guess_and_turn_over(tab: BrowserTab) {
     tab.click("Hide my guess")
   }
 
-  tab.click("Turn over the hopes")
+  turn_over(tab)
 }
 
 pub fn open_hope(tab: BrowserTab, name: Str) {

@@ -30,7 +30,7 @@ fn play_the_wedding(adas: Str, bens: Str, presses: [Press], reloads: Bool = fals
 fn guess_and_reveal(tab: BrowserTab, adas: Str, bens: Str) {
   guess(tab, "Ada", adas)
   guess(tab, "Ben", bens)
-  tab.click("Turn over the hopes")
+  steps.turn_over(tab)
 }
 
 const ada_reads_ben_in_turn_3 = [

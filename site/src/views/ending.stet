@@ -5,6 +5,7 @@ import ../hopes { Hope }
 import ../map { Scene }
 import ../players { Both, Player }
 import ../sitting { name_of }
+import ../stray
 import ../verdict { Verdict, judge }
 import ./cradle { Cradle }
 import ./secrets { HopeCard, ask_to_look }
@@ -45,7 +46,11 @@ pub view Guessing(current: Game) {
         else => "{name_of(:first)} and {name_of(:second)} have yet to guess."
       }
     </p>
-    <button class="go" disabled={not awaited.is_empty()} on.click={sitting.turn_over()}>
+    <button
+      class="go"
+      disabled={not awaited.is_empty()}
+      on.click={if stray.is_meant(event) { sitting.turn_over() }}
+    >
       "Turn over the hopes"
     </button>
   </div>

@@ -10,6 +10,7 @@ import ../outlook { Outlook }
 import ../players { Player }
 import ../sitting { name_of }
 import ../story { Story }
+import ../stray
 import ./prospects { Prospects }
 import ./tags { HopeTag, Leanings }
 
@@ -28,7 +29,8 @@ tested claim sitting.playing?.looking is none or sitting.playing?.looking == @as
 
 pub fn ask_to_look(player: Player, card: Card) { @asking = Request { player, card } }
 
-fn put_away() {
+fn put_away(click: PointerEvent? = none) {
+  stray.note_going(".shown .go", click)
   sitting.hide()
   @asking = none
 }
@@ -68,6 +70,7 @@ pub view PrivateLook(current: Game) {
     class="private {player.name}"
     aria-label="{name_of(player)}’s {card.name}"
     on.close={put_away()}
+    on.pointerdown={stray.note_press(event)}
   >
     if current.private_hope() is some(hope) {
       <ShownCard card={card}>
@@ -115,7 +118,11 @@ view Warning(player: Player, card: Card) {
   <div class="secret">
     <h2>"{name_of(player.other())}, look away"</h2>
     <p class="aside">"The next card is for {name_of(player)} alone."</p>
-    <button class="go" disabled={not @is_ready} on.click={sitting.look(player)}>
+    <button
+      class="go"
+      disabled={not @is_ready}
+      on.click={if stray.is_meant(event) { sitting.look(player) }}
+    >
       "I’m {name_of(player)}. Show my {card.name}"
     </button>
     <button class="ghost" on.click={put_away()}>"Not now"</button>
@@ -139,7 +146,7 @@ view ShownCard(card: Card, children: view()) {
       <div class="secret">children()</div>
       <p class="more" aria-hidden="true">"More below"<Icon name={icons.chevrons_down}/></p>
     </div>
-    <button class="go" on.click={put_away()}>"Hide my {card.name}"</button>
+    <button class="go" on.click={put_away(click: event)}>"Hide my {card.name}"</button>
   </div>
 }
 

@@ -4,6 +4,7 @@ import ../hopes { Question }
 import ../map
 import ../sitting { name_of }
 import ../story { Story }
+import ../stray
 import ./cradle { Cradle }
 import ./event_card { EventCard }
 import ./story_map { Pin, StoryMap }
@@ -42,7 +43,11 @@ pub view Telling(told: Story) {
         }
       </div>
       <div class="foot">
-        <button class="go" disabled={@marked.size < @needed} on.click={sitting.play_cards()}>
+        <button
+          class="go"
+          disabled={@marked.size < @needed}
+          on.click={if stray.is_meant(event) { sitting.play_cards() }}
+        >
           if @is_choosing {
             "Let it happen"
           } else {
