@@ -2,8 +2,15 @@
 """For a second and a half after a private card comes up, a press on the spot that opened it changes
 no hope, hunch or guess. A later press works, and so does one elsewhere."""
 
+import collections
+import itertools
+import random
+
 from support.chromium import open_tab
-from support.presses import finish_story, middle, warn
+from support.presses import finish_story, game, middle, spot_in_both, warn
+
+# Every button on a card but the one that hides it, so one that's added later is tried too.
+CONTROLS = ".scroller button"
 
 
 def tap_twice_to_show_a_hope(tab, width, height, pause):
@@ -35,8 +42,69 @@ def tap_twice_to_show_a_guess(tab):
     tab.click(text="Hide my guess")
 
 
+def cards(tab):
+    """For each kind of private card, a saved game, and the button that asks for it."""
+    for hope in ["leaves", "friendship"]:
+        tab.deal(hope, "kept")
+        yield tab.saved(), "Ada, draw your hope"
+        tab.begin_story(hope, "kept")
+        yield tab.saved(), "Ada’s hope"
+        finish_story(tab, hope, 3)
+        yield tab.saved(), "Ben, make your guess"
+
+
+def is_on_control(tab, x, y):
+    return tab.evaluate(f"!!document.elementFromPoint({x}, {y}).closest('{CONTROLS}')")
+
+
+def press_after_opening(tab, saved, card, rng):
+    """Opens the card from some spot, and scrolls one of its buttons toward that. Gives what it tried."""
+    tab.resume(saved)
+    opener = warn(tab, card)
+    spot, press = spot_in_both(opener, opener, rng), rng.choice([tab.tap, tab.click_at])
+    press(*spot)
+    before, label = game(tab), rng.choice(tab.texts(CONTROLS))
+    distance = middle(tab.box(CONTROLS, label))[1] - spot[1]
+    tab.evaluate(f"document.querySelector('.scroller').scrollBy(0, {distance})")
+    tried = None
+    if is_on_control(tab, *spot):
+        for pause in [0.6, 0.85]:
+            tab.wait(pause)
+            press(*spot)
+            assert game(tab) == before, f"a stray press changed a secret, after “{card}”"
+        tab.wait(0.55)
+        press(*spot)
+        assert game(tab) != before, f"a later press was ignored, after “{card}”"
+        tried = card
+    tab.click(text="Hide my")
+    return tried
+
+
+def press_elsewhere(tab, saved, card):
+    tab.resume(saved)
+    opener = warn(tab, card)
+    tab.tap(*middle(opener))
+    before, control = game(tab), tab.box(CONTROLS)
+    assert not spot_in_both(opener, control, random), f"after “{card}”, that isn't elsewhere"
+    tab.wait(0.6)
+    tab.tap(*middle(control))
+    assert game(tab) != before, f"a press elsewhere was ignored, after “{card}”"
+    tab.click(text="Hide my")
+
+
 with open_tab() as tab:
     for phone in [(844, 390), (667, 375)]:
         for pause in [0.6, 1]:
             tap_twice_to_show_a_hope(tab, *phone, pause)
     tap_twice_to_show_a_guess(tab)
+
+    games, rng, tried = list(cards(tab)), random.Random(1), collections.Counter()
+    windows = [(844, 390), (667, 375), (375, 553), (320, 568), (390, 844), (1366, 768)]
+    for window, (saved, card), _ in itertools.product(windows, games, range(2)):
+        tab.resize(*window)
+        tried[press_after_opening(tab, saved, card, rng)] += 1
+    assert all(tried[card] >= 4 for _, card in games), f"only these were tried: {tried}"
+
+    tab.resize(1366, 768)
+    for saved, card in games[:3]:
+        press_elsewhere(tab, saved, card)

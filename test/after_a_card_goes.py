@@ -4,11 +4,10 @@ move and reveals nothing. A later press works, and so does one elsewhere."""
 
 import collections
 import itertools
-import json
 import random
 
 from support.chromium import open_tab
-from support.presses import finish_story, middle, show, spot_in_both, warn
+from support.presses import finish_story, game, middle, show, spot_in_both, warn
 from support.screens import guess, move
 
 WAYS_TO_GO = {
@@ -86,10 +85,6 @@ def scroll_toward(tab, button, y):
     tab.evaluate("scrollTo(0, 10000)")
     tab.evaluate(f"scrollBy(0, {middle(tab.box('.go', button))[1] - y})")
     return tab.box(".go", button)
-
-
-def game(tab):
-    return json.loads(tab.saved())["playing"]
 
 
 def press_where_it_was(tab, ready, rng, tried):

@@ -1,9 +1,15 @@
 """Steps for the scripts that press places in the window, whatever is there."""
 
+import json
+
 from support.screens import guess, move
 
 # The places among the options of each offer and choice in a story that ends in "Rice on the jetty".
 WEDDING = [[3, 1], [1], [3, 1], [1], [0, 3], [0], [0, 1], [0], [0, 1], [0], [0, 1], [0]]
+
+
+def game(tab):
+    return json.loads(tab.saved())["playing"]
 
 
 def middle(box):
