@@ -100,7 +100,7 @@ with open_tab() as tab:
 
     games, rng, tried = list(cards(tab)), random.Random(1), collections.Counter()
     windows = [(844, 390), (667, 375), (375, 553), (320, 568), (390, 844), (1366, 768)]
-    for window, (saved, card), _ in itertools.product(windows, games, range(2)):
+    for window, (saved, card), _ in itertools.product(windows, games, range(3)):
         tab.resize(*window)
         tried[press_after_opening(tab, saved, card, rng)] += 1
     assert all(tried[card] >= 4 for _, card in games), f"only these were tried: {tried}"

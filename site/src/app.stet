@@ -21,10 +21,13 @@ claim never uses Game.new except [sitting.deal_hopes]
 // Likewise for every hope that's drawn in place of another.
 claim never uses Game.draw_another except [sitting.draw_another]
 
-// No press makes a move or shows a secret unless it was found to be meant.
+// No press makes a move, or shows or changes a secret, unless it was found to be meant.
 claim before sitting.play_cards() { stray.is_meant returned true }
 claim before sitting.turn_over() { stray.is_meant returned true }
 claim before sitting.look(_) { stray.is_meant returned true }
+claim before sitting.draw_another() { stray.is_meant returned true }
+claim before sitting.set_hunch(_) { stray.is_meant returned true }
+claim before sitting.guess(_) { stray.is_meant returned true }
 
 view Page() {
   <main class="page dark {sitting.book.name}" on.pointerdown={stray.note_press(event)}>

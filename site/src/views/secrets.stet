@@ -29,6 +29,11 @@ tested claim sitting.playing?.looking is none or sitting.playing?.looking == @as
 
 pub fn ask_to_look(player: Player, card: Card) { @asking = Request { player, card } }
 
+fn show(player: Player, click: PointerEvent) {
+  stray.note_going(".private .go", click)
+  sitting.look(player)
+}
+
 fn put_away(click: PointerEvent? = none) {
   stray.note_going(".shown .go", click)
   sitting.hide()
@@ -121,7 +126,7 @@ view Warning(player: Player, card: Card) {
     <button
       class="go"
       disabled={not @is_ready}
-      on.click={if stray.is_meant(event) { sitting.look(player) }}
+      on.click={if stray.is_meant(event) { show(player, event) }}
     >
       "I’m {name_of(player)}. Show my {card.name}"
     </button>
@@ -168,7 +173,9 @@ view DrawAnother(put_back: Hope?) {
     if put_back is some(hope) {
       <p>"You put back “{sitting.words.label(hope)}”."</p>
     } else {
-      <button on.click={sitting.draw_another()}><Icon name={icons.shuffle}/>"Draw another"</button>
+      <button on.click={if stray.is_meant(event) { sitting.draw_another() }}>
+        <Icon name={icons.shuffle}/>"Draw another"
+      </button>
     }
   </div>
 }
@@ -182,7 +189,11 @@ view Hunch(friend: Player, own: Hope, hunch: Hope?, told: Story) {
     <Choices
       own={own}
       marked={hunch}
-      on.pick={sitting.set_hunch(if hunch == value { none } else { value })}
+      on.pick={
+        if stray.is_meant(value.click) {
+          sitting.set_hunch(if hunch == value.hope { none } else { value.hope })
+        }
+      }
     />
     <div class="outlook" role="status">
       if hunch is some(hope) and Outlook.of(told, own, hope) is some(ahead) {
@@ -192,11 +203,17 @@ view Hunch(friend: Player, own: Hope, hunch: Hope?, told: Story) {
   </section>
 }
 
+data Pick { hope: Hope, click: PointerEvent }
+
 // The six hopes that the friend may hold. The card's heading labels them.
-view Choices(own: Hope, marked: Hope?, on.pick: Hope) {
+view Choices(own: Hope, marked: Hope?, on.pick: Pick) {
   <div class="choices" role="group" aria-labelledby="friends-hope">
     for hope in partners(own) {
-      <button class="plain" aria-pressed={marked == hope} on.click={on.pick(hope)}>
+      <button
+        class="plain"
+        aria-pressed={marked == hope}
+        on.click={on.pick(Pick { hope, click: event })}
+      >
         <HopeTag hope={hope}/>
       </button>
     }
@@ -209,7 +226,11 @@ view Guess(friend: Player, own: Hope, hunch: Hope?, guessed: Hope?) {
     if hunch is some(hope) {
       <p class="last-hunch">"At the ending, your hunch was “{sitting.words.label(hope)}”."</p>
     }
-    <Choices own={own} marked={guessed} on.pick={sitting.guess(value)}/>
+    <Choices
+      own={own}
+      marked={guessed}
+      on.pick={if stray.is_meant(value.click) { sitting.guess(value.hope) }}
+    />
     <p class="aside">
       if guessed is some(hope) {
         "Your guess is “{sitting.words.label(hope)}”. You can change it until the hopes are turned over."
