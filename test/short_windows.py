@@ -1,8 +1,17 @@
 #!/usr/bin/env python3
 """A private card can be read and used in a short window, such as zooming to 400% makes."""
 
+import json
+
 from support.chromium import open_tab
 from support.presses import finish_story, middle, show
+
+HOPES = ["leaves", "stays", "returns", "kept", "sold", "shared", "love", "friendship", "farewell"]
+
+# Some of these are on either side of a size at which the card's layout changes.
+WINDOWS = [
+    (342, 192), (320, 180), (480, 270), (900, 200), (568, 320), (320, 351), (320, 352), (844, 390),
+]
 
 
 def room(tab, height):
@@ -54,5 +63,35 @@ def use_the_cards(tab, width, height):
     tab.click(text="Hide my guess")
 
 
+def stages(tab):
+    """A saved game for each kind of card, and the button that asks for it."""
+    tab.deal("leaves", "kept")
+    show(tab, "Ada, draw your hope")
+    tab.click(text="Hide my hope")
+    yield json.loads(tab.saved()), "Ada has drawn"
+    tab.begin_story("leaves", "kept")
+    yield json.loads(tab.saved()), "Ada’s hope"
+    finish_story(tab, "leaves", 0)
+    yield json.loads(tab.saved()), "Ada has guessed"
+
+
+def open_every_card(tab):
+    """Each has room and shows its wish, and no secret moves the button that hides it."""
+    places = {}
+    for saved, button in list(stages(tab)):
+        for book in ["tern_point", "circus"]:
+            for i, hope in enumerate(HOPES):
+                hunch = HOPES[(i + 4) % 9] if i % 2 and "draw" not in button else None
+                hopes = {"first": hope, "second": HOPES[(i + 3) % 9]}
+                playing = {**saved["playing"], "hopes": hopes, "hunches": {"first": hunch}}
+                tab.resume(json.dumps({**saved, "book": book, "playing": playing}))
+                for window in WINDOWS:
+                    tab.resize(*window)
+                    closing = open_card(tab, button, window[1])
+                    assert places.setdefault((button, window), closing) == closing, f"{hope} moved it"
+                    tab.click(text="Hide my")
+
+
 with open_tab() as tab:
     use_the_cards(tab, 342, 192)
+    open_every_card(tab)
