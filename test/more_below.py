@@ -58,4 +58,8 @@ with open_tab() as tab:
     show(tab, "Ada, make your guess", "guess")
     check(tab, "a guess on a phone", False)
     tab.resize(568, 320)
+    check(tab, "a guess that fills a small phone on its side", False)
+    tab.resize(667, 375)
     check(tab, "a guess on a phone that's on its side", True)
+    tab.resize(342, 192)
+    check(tab, "a guess at 400% zoom", True)

@@ -166,3 +166,17 @@ cite { font: 1.1rem / 1.5 var(--serif) }
   .secret:has(.hunch) .hope-card { gap: 0.3rem; padding: 0.5rem }
   .secret:has(.hunch) .wish { font-size: 1.15rem }
 }
+
+/* A short window, such as a deep zoom makes, gives nearly all of its height to the card's contents. */
+@media (height < 22rem) {
+  .private { max-height: 100dvh; padding: 0.25rem 0.5rem }
+  .private > .secret { padding-block: 0.5rem }
+  .shown { height: calc(100dvh - 1rem) }
+  .shown .go { padding-block: 0.3rem }
+  .scroller { --more-height: 1.25rem }
+  .secret, .guess { gap: 0.5rem }
+  .secret h2 { font-size: 1.15rem }
+  .secret .hope-card { align-content: start; gap: 0.3rem; padding: 0.3rem 0.5rem }
+  .secret .wish { font-size: 1.15rem }
+  .choices button { padding: 0.35rem 0 }
+}
