@@ -86,8 +86,8 @@ A farmer lends his kitchen. Feet in the same tub, Zelda and Bruno agree that flo
 wonderful invention.
 
 event: The soup parliament | stays shared | Pia + Bruno, Otto - Zelda
-With nothing to do, the company takes to voting on things. Pia is elected to the chair, for a term
-of ten years.
+With nothing to do, the company takes to voting on things. Pia is elected to the chair, and there is
+talk of a ten-year term.
 
 event: One dry wagon | leaves love | Zelda + Bruno, Pia - Otto
 Zelda and Bruno have to share the last dry wagon. Pia, learning French verbs on the step, hears
@@ -102,7 +102,7 @@ Paris?
 
 event: Whose knot it was | kept farewell | Zelda - Bruno, Otto - Bruno
 The knot was Otto’s. Bruno tells the police that it was his own, so that a Varga can keep the
-license. Zelda believes him.
+license. Zelda believes him, for now.
 
 event: The front page | leaves friendship | Zelda + Bruno, Pia - Otto
 She turns the fall into a somersault, and is famous by breakfast. Zelda and Bruno share the
@@ -117,11 +117,11 @@ Twenty people link arms beneath her, unasked. “That’s the circus,” Bruno s
 Zelda passes him her flask.
 
 event: Enough | sold love | Zelda + Bruno, Otto - Zelda
-Pia is only bruised, but Zelda’s hand will not stop shaking. She tells Bruno that she can never
-throw at him again.
+Pia is only bruised, but Zelda’s hand shakes until dawn. How much longer, she asks Bruno, can she
+bear to throw at him?
 
 chapter: The fortune teller
-At the harvest fair, old Madame Ilka offers to read the cards. She has been wrong only once.
+At the harvest fair, old Madame Ilka offers to read the cards. She has been wrong only once, so far.
 
 event: The Lovers, twice | kept love | Zelda + Bruno, Otto + Zelda
 She sees the Varga name in lights, and a second wedding. The time she was wrong, she adds, was the
@@ -163,11 +163,11 @@ The frost has come. The lady from Paris is in the front row again, and her train
 morning.
 
 event: Without the blindfold | leaves love | Zelda + Bruno, Pia - Otto
-Pia walks the wire in her traveling coat. Below her, Bruno takes off his blindfold, the better to
-look at Zelda.
+Pia walks the wire in her traveling coat, just in case. Below her, Bruno takes off his blindfold,
+the better to look at Zelda.
 
 event: Two bows | leaves farewell | Zelda - Bruno, Pia - Zelda
-Pia’s bow is too long, and so is Bruno’s. Everybody in the wings knows what that kind of bow
+Pia’s bow is too long, and so is Bruno’s. Everybody in the wings knows what that kind of bow usually
 means.
 
 event: The red coat | kept farewell | Otto + Zelda, Zelda - Bruno
@@ -175,7 +175,7 @@ Zelda buttons Otto into his grandfather’s coat. Then she does the act with an 
 how it feels.
 
 event: Patter | kept friendship | Otto + Bruno, Zelda + Bruno
-Nine years of remarks come out between the knives, and the crowd howls. Otto takes bookings for
+Nine years of remarks come out between the knives, and the crowd howls. Otto pencils in bookings for
 the spring.
 
 event: No ringmaster | shared friendship | Otto + Bruno, Zelda + Bruno
@@ -186,26 +186,26 @@ event: Twenty-one patches | returns shared | Pia + Otto, Otto + Zelda
 Everyone sews their name on a piece of the tent. Under hers, Pia stitches: Keep my place.
 
 event: A jar of sawdust | returns sold | Pia + Zelda, Otto - Zelda
-While the lady counts the benches, Pia fills a jam jar from the ring and asks Zelda to mind it for
-her.
+While the lady counts the benches, Pia fills a jam jar from the ring. If she goes, Zelda is to mind
+it till she’s back.
 
 event: The other contract | stays sold | Pia + Otto, Otto - Zelda
-“You can’t have me,” Pia tells the lady. “But I know where you could get a tent.”
+“You can’t have me just now,” Pia tells the lady. “But I know where you could get a tent.”
 
 event: The outline | stays love | Zelda + Bruno, Pia + Zelda
-Bruno steps from the board, and the knives have made a heart. Pia tears up her contract for
-confetti.
+Bruno steps from the board, and the knives have made a heart. Pia’s contract lies unsigned: tonight
+she would rather stay.
 
 chapter: Winter quarters
 The lamps are put out. This is how they tell it on the road.
 
 event: Second billing | leaves kept love | Zelda knotted Bruno, Otto + Zelda
-Pia is the toast of Paris, and sends a new tent as a wedding present. Otto takes it on the road.
-His parents travel in one wagon, which saves on horses.
+Pia signs at the last minute, is the toast of Paris, and sends a new tent as a wedding present. Otto
+takes it on the road. His parents travel in one wagon, which saves on horses.
 
 event: The empty field | leaves sold farewell | Zelda frayed Bruno, Pia - Otto
-The tent goes to Paris, and Pia goes with it. Zelda gives Bruno one knife, handle first, and they
-take different trains. In spring there is a ring of greener grass.
+In the end the tent goes to Paris, and Pia goes with it. Zelda gives Bruno one knife, handle first,
+and they take different trains. In spring there is a ring of greener grass.
 
 event: Varga and Varga | stays kept farewell | Zelda frayed Bruno, Pia knotted Otto
 Bruno retires to the seaside, where nothing is thrown at him. Zelda signs the papers that make Pia
@@ -224,8 +224,8 @@ Bruno gives his half to the company and walks off whistling, so Zelda does the s
 When Pia has had enough of Paris, her share is waiting in a cocoa tin.
 
 event: Number twelve | returns sold love | Zelda knotted Bruno, Pia + Bruno
-The tent buys a cottage, where Zelda slices Bruno’s bread from across the kitchen. One evening,
-years on, they look up to see Pia coming home along the washing line.
+The tent buys a cottage, where Zelda slices Bruno’s bread from across the kitchen. Pia does try
+Paris, but years on they look up to see her coming home along the washing line.
 
 event: The school of falling | stays sold friendship | Zelda close Bruno, Pia knotted Otto
 With the money they take a barn, where Pia teaches children not to be afraid. Otto does the books.

@@ -52,7 +52,8 @@ In October the ferry brings two letters: one from the bank, and one from a schoo
 the mainland.
 
 event: A man with a tape measure | sold farewell | Marit - Abel, Tomas - Marit
-Tomas sends for a valuer. Abel ferries the man over, and Marit does not forgive him the fare.
+Tomas sends for a valuer. Abel ferries the man over, and Marit is in no hurry to forgive him the
+fare.
 
 event: A room to let | leaves shared | Ines - Marit, Ines + Abel
 Ines pins a card in the ferry cabin: room available, all welcome. The room she describes is her
@@ -80,16 +81,16 @@ The village floods and comes uphill in blankets. Ines, halfway down the lane wit
 turns round to make soup.
 
 event: Counting buckets | sold friendship | Marit + Abel, Tomas - Marit
-At the eleventh bucket Marit tells Abel that she has always hated this house. They laugh until it
-hurts.
+At the eleventh bucket Marit tells Abel that tonight she would swap the house for an umbrella. They
+laugh until it hurts.
 
 event: School on the stairs | stays shared | Ines + Marit, Ines - Tomas
 The schoolhouse has no windows left, so Ines teaches six children on the staircase. She is
 annoyingly good at it.
 
 event: One candle | leaves love | Marit + Abel, Ines - Tomas
-Ines sees two heads bent over one candle. Her mother will not be lonely. She goes up and fills in
-the form.
+Ines sees two heads bent over one candle. Her mother might not be lonely. She goes up and fills in
+the form, in pencil.
 
 chapter: Midwinter
 On the longest night they lay the table for four, as they always used to.
@@ -99,7 +100,7 @@ Ines finds that she knows every island tune by heart. Abel pushes back his chair
 hand to Marit.
 
 event: The wrong chair | kept farewell | Tomas - Abel, Marit - Abel
-Abel sits in Father’s place. “Five generations have had that chair,” says Tomas, “and there will
+Abel sits in Father’s place. “Five generations have had that chair,” says Tomas, “and there ought to
 be six.”
 
 event: The brass compass | leaves friendship | Ines + Abel, Marit + Abel
@@ -132,8 +133,8 @@ His sextant would pay for a roof or for a schooling. Tomas haggles for two days 
 enough for both.
 
 event: A bag of apple pips | returns kept | Ines + Tomas, Ines + Marit
-Tomas finds a bag of pips, and plants them by the door. Ines claims the first apple, seven years
-from now.
+Tomas finds a bag of pips, and plants them by the door. Seven years to an apple, Ines reckons. She
+could be back by then.
 
 event: Three hundred novels | shared friendship | Marit + Abel, Ines - Tomas
 Father, it turns out, read romances. Marit and Abel start a lending library in the hall, and
@@ -148,30 +149,32 @@ Under the oilskins are bills that nobody knew of. “It isn’t the walls I’d 
 tells Tomas.
 
 event: The blue dress | stays love | Ines + Marit, Marit + Abel
-Marit wore it on the jetty, that day. Ines misses her interview to let out the seams, and finds
+Marit wore it on the jetty, that day. Ines puts off her interview to let out the seams, and finds
 she doesn’t mind.
 
 event: Lighter by the boatload | sold love | Marit + Abel, Tomas - Abel
-Marit sends the chest to auction, then the wardrobe, then the beds. Somehow every lot needs her on
-the ferry.
+Marit sends the chest to auction, then the wardrobe, then the spare beds. Somehow every lot needs
+her on the ferry.
 
 chapter: Midsummer
 The bank wants its answer by Monday, and so does the school. On the beach they are lighting the
 fires.
 
 event: Asked again | leaves love | Marit + Abel, Ines - Tomas
-Carrying Ines’s trunk down to the jetty, Abel stops on a certain plank and repeats his question.
+Ines has all but decided. Carrying her trunk to the jetty, Abel stops on a certain plank and repeats
+his question.
 
 event: The timetable | leaves farewell | Marit - Abel, Ines - Marit
 Abel has been offered a ship. Ines has circled the same sailing. Marit watches the fires from
 indoors.
 
 event: Fresh paint | kept farewell | Tomas + Marit, Marit - Abel
-Marit puts an old letter on the bonfire, walks home, and repaints the family name on the gate.
+Marit puts an old letter on the bonfire, walks home, and repaints the family name on the gate,
+whatever Monday brings.
 
 event: A handshake | kept friendship | Tomas + Abel, Marit + Abel
-Abel has a shed full of slates. Marit will take them, she says, if he will take Sunday dinners.
-Nothing more.
+Abel has a shed full of slates. Marit will take them, she says, if he will take Sunday dinners while
+he’s ashore. Nothing more.
 
 event: The hat goes round | shared friendship | Tomas + Abel, Marit + Abel
 Abel passes his cap round the fire for Tern Point, and every household puts in. Marit calls him an
@@ -189,19 +192,19 @@ event: The boatyard lease | stays sold | Ines + Tomas, Ines + Abel
 Ines does a sum in the sand. A third of the house comes to exactly one boatyard.
 
 event: Over the embers | stays love | Marit + Abel, Ines + Marit
-Ines lights the bonfire with the school’s prospectus. Marit and Abel, aged a hundred and twenty
-between them, jump it.
+Ines, inclined to stay, fans the bonfire with the school’s prospectus. Marit and Abel, aged a
+hundred and twenty between them, jump it.
 
 chapter: The last ferry
 Summer ends, as it does. This is how the island tells it now.
 
 event: Rice on the jetty | leaves kept love | Marit knotted Abel, Tomas + Abel
-Ines sails straight from the wedding, with rice in her hair, and maps coasts for the rest of her
-life. Abel moves into Tern Point with one bag and a ladder. The roof has not leaked since.
+Ines makes up her mind at the wedding, sails with rice in her hair, and maps coasts for the rest of
+her life. Abel moves into Tern Point with one bag and a ladder. The roof has not leaked since.
 
 event: Four winds | leaves sold farewell | Marit frayed Abel, Ines - Tomas
-They divide the money and the spoons. Ines goes north and Abel south, and Marit, having finally
-told him no, feels twenty years younger. They all write at Christmas.
+In the end they sell, and divide the money and the spoons. Ines goes north and Abel south, and
+Marit, having finally told him no, feels twenty years younger. They all write at Christmas.
 
 event: The new pilot | stays kept farewell | Marit frayed Abel, Ines knotted Tomas
 Abel goes to sea, and leaves Ines the ferry. Its fares pay off the bank. Every evening she steers
@@ -228,5 +231,5 @@ The house buys a boatyard, with both children’s names over the door. Marit has
 Abel brings the ferry in every Thursday, with nothing wrong with it, and stays for lunch.
 
 event: The long table | stays shared love | Marit knotted Abel, Ines + Marit
-The whole island comes to the wedding and never entirely leaves. Ines runs a school in the dining
-room. Her suitcase holds the dressing-up clothes.
+The whole island comes to the wedding and never entirely leaves. Ines unpacks at last, and runs a
+school in the dining room. Her suitcase holds the dressing-up clothes.
