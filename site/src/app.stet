@@ -21,13 +21,17 @@ claim never uses Game.new except [sitting.deal_hopes]
 // Likewise for every hope that's drawn in place of another.
 claim never uses Game.draw_another except [sitting.draw_another]
 
-// No press makes a move, or shows or changes a secret, unless it was found to be meant.
+// No press shows or changes a secret unless it was found to be meant.
+claim before Game.turn_over(_) { stray.is_meant returned true }
+claim before Game.look(_, _) { stray.is_meant returned true }
+claim before Game.draw_another(_, _) { stray.is_meant returned true }
+claim before Game.set_hunch(_, _) { stray.is_meant returned true }
+claim before Game.guess(_, _) { stray.is_meant returned true }
+
+// Loading a game replays its moves, and otherwise they're made only by playing the marked cards.
 claim before sitting.play_cards() { stray.is_meant returned true }
-claim before sitting.turn_over() { stray.is_meant returned true }
-claim before sitting.look(_) { stray.is_meant returned true }
-claim before sitting.draw_another() { stray.is_meant returned true }
-claim before sitting.set_hunch(_) { stray.is_meant returned true }
-claim before sitting.guess(_) { stray.is_meant returned true }
+claim never uses Game.choose except [sitting.play_cards, game.SavedGame.load]
+claim never uses Game.pass except [sitting.play_cards, game.SavedGame.load]
 
 view Page() {
   <main class="page dark {sitting.book.name}" on.pointerdown={stray.note_press(event)}>
