@@ -42,6 +42,18 @@ def tap_twice_to_show_a_guess(tab):
     tab.click(text="Hide my guess")
 
 
+def draw_another_by_keys(tab):
+    """A key isn't aimed at any place, wherever the pointer last was."""
+    tab.resize(844, 390)
+    tab.deal("leaves", "kept")
+    tab.click_at(*middle(warn(tab, "Ada, draw your hope")))
+    tab.wait(0.6)
+    for key in ["Tab", "Enter"]:
+        tab.press(key)
+    assert tab.texts(".another") == ["You put back “Ines leaves”."], "Enter was ignored"
+    tab.click(text="Hide my hope")
+
+
 def cards(tab):
     """For each kind of private card, a saved game, and the button that asks for it."""
     for hope in ["leaves", "friendship"]:
@@ -97,6 +109,7 @@ with open_tab() as tab:
         for pause in [0.6, 1]:
             tap_twice_to_show_a_hope(tab, *phone, pause)
     tap_twice_to_show_a_guess(tab)
+    draw_another_by_keys(tab)
 
     games, rng, tried = list(cards(tab)), random.Random(1), collections.Counter()
     windows = [(844, 390), (667, 375), (375, 553), (320, 568), (390, 844), (1366, 768)]

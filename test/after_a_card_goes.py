@@ -173,6 +173,27 @@ def press_the_next_warning(tab, ready, rng):
         tab.click_at(*spot)
         assert tab.texts(".wish") == wishes, f"the next card showed {tab.texts('.wish')}"
         tab.wait(1)
+    tab.click(text="Hide my hope")
+
+
+def show_after_turning_back(tab):
+    """The warning isn't a card, so it leaves no place to be wary of."""
+    tab.resize(1366, 768)
+    tab.deal("leaves", "kept")
+    show(tab, "Ben, draw your hope")
+    tab.click(text="Hide my hope")
+    tab.wait(2)
+    spot = middle(warn(tab, "Ada, draw your hope"))
+    tab.click_at(*middle(tab.box("dialog button", "Not now")))
+    assert tab.texts(".back, dialog") == ["Ada, draw your hope", "Ben has drawn"]
+    tab.wait(0.5)
+    tab.click_at(*middle(tab.box(".back", "Ada")))
+    tab.wait(0.8)
+    tab.click_at(*spot)
+    assert tab.texts(".wish") == ["Ines leaves home for good."], "the click was taken as stray"
+    tab.wait(0.6)
+    tab.click_at(1, 1)
+    assert tab.texts(".prompt h2, dialog") == ["Ben, pick two to offer Ada"]
 
 
 with open_tab() as tab:
@@ -190,3 +211,4 @@ with open_tab() as tab:
     press_awkwardly(tab, ready)
     press_where_a_hunch_was(tab, ready)
     press_the_next_warning(tab, ready, rng)
+    show_after_turning_back(tab)

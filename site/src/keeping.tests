@@ -33,6 +33,48 @@ test "a guess that's made before a reload still counts" {
     == ["It wasn’t to be. Ben guessed “Ines stays”.", "It came true. Ada guessed it."]
 }
 
+// Ada has put back "Ines leaves". Ben has marked a hunch and made an offer, and Ada has marked an
+// event.
+const stored_text = `{"names":{"first":"Ada","second":"Ben"},"book":"tern_point","playing":{`
+  + `"hopes":{"first":"stays","second":"kept"},"has_drawn":{"first":true,"second":true},`
+  + `"turns":[],"offer":{"left":2,"right":4},"hidden_guesses":{},"hunches":{"second":"love"},`
+  + `"past_hunches":["love"],"put_back":{"first":"leaves"}},`
+  + `"picks":{"cards":[4],"guesses":{}},"cards_put_away":3}`
+
+test "a game is stored as just this text, padded with spaces" {
+  set_time_limit(120s)
+  tab = steps.begin_with_hopes("leaves", "kept", has_drawn: false)
+  dealt = tab.stored(:session, "sitting") else panic("the sitting is saved")
+
+  // Half of the draws give Ada "Ines returns" instead.
+  while steps.saved_game(tab).hopes.first != :stays {
+    resume(tab, dealt)
+    tab.click("Ada, draw your hope")
+    steps.show_hope(tab, "Ada")
+    tab.click("Draw another")
+    tab.click("Hide my hope")
+  }
+
+  _ = steps.draw(tab, "Ben")
+  steps.press_hunch(tab, "Ben", "A romance")
+  steps.offer(tab, "A room to let", "A third letter")
+  steps.mark(tab, "A third letter")
+  expect tab.stored(:session, "sitting") == stored_text.pad_end(1200)
+}
+
+test "a tab that's given that text opens the same game" {
+  tab = open_tab("/")
+  resume(tab, stored_text.pad_end(1200))
+  expect tab.texts(css(".prompt h2, [aria-pressed=true] .title"))
+    == ["Ada, your turn to hold it. Which happens?", "A third letter"]
+  steps.open_hope(tab, "Ada")
+  expect tab.texts(css(".hope-card .hope-tag")) == ["Ines stays"]
+  expect not tab.screen().contains("put back")
+  tab.click("Hide my hope")
+  steps.open_hope(tab, "Ben")
+  expect tab.texts(css("dialog [aria-pressed=true]")) == ["A romance"]
+}
+
 // The controls are found by Tab, so one that's added later is tried too.
 test "whichever control is used, on whichever screen, a reload changes nothing" {
   set_time_limit(120s)
