@@ -11,9 +11,9 @@ import ./views/strings { Strings }
 import ./views/telling { Telling }
 import ./views/top_bar { TopBar }
 
-// The saved form has every hope, hunch and guess, so nothing that draws may ask for it, even by way
+// A snapshot has every hope, hunch and guess, so nothing that draws may ask for it, even by way
 // of a helper. package.stet closes the other ways to them.
-claim never uses Game.saved except [sitting.save]
+claim never uses Game.snapshot except [sitting.save]
 
 // Every new game comes from the one function that's proved to deal at random.
 claim never uses Game.new except [sitting.deal_hopes]
@@ -30,8 +30,8 @@ claim before Game.guess(_, _) { stray.is_meant returned true }
 
 // Loading a game replays its moves, and otherwise they're made only by playing the marked cards.
 claim before sitting.play_cards() { stray.is_meant returned true }
-claim never uses Game.choose except [sitting.play_cards, game.SavedGame.load]
-claim never uses Game.pass except [sitting.play_cards, game.SavedGame.load]
+claim never uses Game.choose except [sitting.play_cards, game.Snapshot.replay]
+claim never uses Game.pass except [sitting.play_cards, game.Snapshot.replay]
 
 view Page() {
   <main class="page dark {sitting.book.name}" on.pointerdown={stray.note_press(event)}>

@@ -1,8 +1,6 @@
 // A story, its secret hopes, and the hunches and guesses about them. All but the story are private
 // to this file, and a view can only get at them through the methods named `private_` and
-// `revealed_`. The only other way out is the saved form, at the end, which package.stet keeps from
-// the views.
-import json { Json }
+// `revealed_`. The only other way out is a snapshot, which package.stet keeps from the views.
 import ./deal { Deal, Pick, replacements }
 import ./hopes { Hope }
 import ./map { Scene }
@@ -13,31 +11,30 @@ import ./story { Offer, Story, Turn }
 part hindsight
 part one_chance
 part secrecy
+part snapshot
 
 pub type Stage = drawing | telling | guessing | revealed
 
-pub const no_guesses: Both<Hope?> = Both { first: none, second: none }
-const no_hunches: Both<Hope?> = Both { first: none, second: none }
-const none_put_back: Both<Hope?> = Both { first: none, second: none }
+pub const none_for_either: Both<Hope?> = Both { first: none, second: none }
 
 pub type Game {
   dealt: Deal,
   // The hope that each player was first dealt, if they've drawn another.
-  put_back: Both<Hope?> = none_put_back,
+  put_back: Both<Hope?> = none_for_either,
   pub readonly story: Story = Story(),
   pub readonly has_drawn: Both<Bool> = Both { first: false, second: false },
   // The player who has the screen to themselves, while the other looks away.
   pub readonly looking: Player? = none,
   // What each player takes the other's hope to be.
-  guesses: Both<Hope?> = no_guesses,
+  guesses: Both<Hope?> = none_for_either,
   is_turned_over: Bool = false,
   // What each player suspects for now.
-  hunches: Both<Hope?> = no_hunches,
+  hunches: Both<Hope?> = none_for_either,
   // For each move so far, the hunch that its player held when making it.
   past_hunches: List<Hope?> = [],
 }
   claim @past_hunches.size == @story.move_count()
-  claim @story.is_over() or (@guesses == no_guesses and not @is_turned_over)
+  claim @story.is_over() or (@guesses == none_for_either and not @is_turned_over)
   // Nothing happens in the story until both have a hope.
   claim (@has_drawn.first and @has_drawn.second) or @story == Story()
   // Nobody holds the hope that they put back.
@@ -259,121 +256,4 @@ pub fn Game.turn_over(edit self) {
     == (old @is_turned_over or (@guesses.first is not none and @guesses.second is not none))
 
   if @yet_to_guess().is_empty() { @is_turned_over = true }
-}
-
-// A game is saved as its moves, and loaded by playing them again, so a saved game that breaks a
-// rule is refused. Who was looking isn't saved, since someone else may be there after a reload.
-pub data SavedGame {
-  hopes: Both<Hope>,
-  has_drawn: Both<Bool>,
-  turns: List<(Offer, Scene)>,
-  offer: Offer?,
-  // These are the guesses once the hopes are turned over, and `hidden_guesses` are those before.
-  guesses: Both<Hope?>?,
-  hidden_guesses: Both<Hope?>? = none,
-  hunches: Both<Hope?> = no_hunches,
-  // This is none in a save from before there were hunches.
-  past_hunches: List<Hope?>? = none,
-  put_back: Both<Hope?> = none_put_back,
-}
-
-SavedGame is Json
-
-pub fn Game.saved(self) -> SavedGame {
-  SavedGame {
-    hopes: @dealt.hopes,
-    has_drawn: @has_drawn,
-    turns: @story.turns.map(turn => (turn.received, turn.chosen)),
-    offer: @story.offer,
-    guesses: @revealed_guesses(),
-    hidden_guesses: if @is_turned_over { none } else { @guesses },
-    hunches: @hunches,
-    past_hunches: @past_hunches,
-    put_back: @put_back,
-  }
-}
-
-spec fn SavedGame.scene_after(self, played: Int) -> Scene {
-  if played == 0 { map.opening } else { @turns[played - 1].1 }
-}
-
-spec fn SavedGame.is_legal(self) -> Bool {
-  @hopes.first.question != @hopes.second.question
-    and (every player: Player { @put_back.of(player) != @hopes.of(player) })
-    and ((@has_drawn.first and @has_drawn.second) or (@turns.is_empty() and @offer is none))
-    and (every i, turn in @turns { turn.0.follows(@scene_after(i)) and turn.0.has(turn.1) })
-    and (if @offer is some(offer) { offer.follows(@scene_after(@turns.size)) })
-    and (if @past_hunches is some(past) {
-      past.size == 2 * @turns.size + (if @offer is none { 0 } else { 1 })
-    })
-}
-
-pub fn SavedGame.load(self) -> Game? {
-  claim if result is some(loaded) { loaded.private_hope() is none }
-  claim (result is not none) == @is_legal()
-  claim if result is some(loaded) {
-    loaded.dealt.hopes == @hopes
-      and loaded.put_back == @put_back
-      and loaded.has_drawn == @has_drawn
-      and loaded.story.turns.size == @turns.size
-      and (every i, turn in loaded.story.turns { (turn.received, turn.chosen) == @turns[i] })
-      and loaded.story.offer == @offer
-      and loaded.is_turned_over == (loaded.story.is_over() and @guesses is not none)
-      and (if loaded.story.is_over() {
-        loaded.guesses == (@guesses else @hidden_guesses else no_guesses)
-      })
-  }
-
-  claim if result is some(loaded) {
-    loaded.hunches == @hunches and match @past_hunches {
-      some(past) => loaded.past_hunches == past
-      none => every hunch in loaded.past_hunches { hunch is none }
-    }
-  }
-
-  if Player.all.any(player => @put_back.of(player) == @hopes.of(player)) { return none }
-  dealt = try Deal.for_hopes(@hopes)
-  var loaded = Game { dealt, put_back: @put_back, has_drawn: @has_drawn }
-  for played, (received, chosen) in @turns {
-    invariant loaded.looking is none and not loaded.is_turned_over and loaded.story.offer is none
-    invariant loaded.story.turns.size == played
-    invariant every i, turn in loaded.story.turns { (turn.received, turn.chosen) == @turns[i] }
-
-    if not loaded.pass(received) or not loaded.choose(chosen) { return none }
-  }
-
-  if @offer is some(offer) and not loaded.pass(offer) { return none }
-
-  loaded.hunches = @hunches
-  if @past_hunches is some(past) {
-    if past.size != loaded.story.move_count() { return none }
-    loaded.past_hunches = past
-  }
-
-  // An older save may have been turned over with a guess missing, which `turn_over` would refuse.
-  if loaded.story.is_over() {
-    loaded.guesses = @guesses else @hidden_guesses else no_guesses
-    loaded.is_turned_over = @guesses is not none
-  }
-
-  loaded
-}
-
-// Every game loads again just as it was saved, but with nobody looking. Each player has the same
-// hope and has put back the same one, and the turns, the holder, the offer, the hunches and the
-// guesses are the same.
-pub proof fn a_saved_game_loads_the_same(game: Game) {
-  claim game.saved().load() == Game { ..game, looking: none }
-
-  // Who played each turn isn't saved, since it follows from the turn's number.
-  loaded = game.saved().load() else return
-  story.play_is_fair_and_never_stuck(game.story)
-  story.play_is_fair_and_never_stuck(loaded.story)
-  prove every i, turn in game.story.turns { loaded.story.turns[i] == turn }
-  prove loaded.story.turns == game.story.turns
-}
-
-// The tab keeps it as JSON.
-pub proof fn a_saved_game_reads_back(saved: SavedGame) {
-  claim json.try_decode<SavedGame>(json.encode(saved)) == saved
 }

@@ -1,3 +1,4 @@
+import ./saved_form { Saved, SavedGame }
 import ./verdict { judge }
 
 fn new_game() -> Game {
@@ -13,6 +14,13 @@ fn drawn_game() -> Game {
 
   game
 }
+
+// What a reload would make of a game that's saved like this.
+fn reloaded(saved: SavedGame) -> Game? {
+  (try saved_form.from_text(saved_form.to_text(Saved { playing: saved }))).load().playing
+}
+
+fn Game.saved(self) -> SavedGame { SavedGame.of(@snapshot()) }
 
 fn Game.guess_in_private(edit self, player: Player, hope: Hope) {
   @look(player)
@@ -88,8 +96,8 @@ test "every deal can be won by legal moves, whichever event comes first" {
 
 test "a saved game can't skip a turn, or reveal the hopes early" {
   saved = drawn_game().saved()
-  expect SavedGame { ..saved, turns: [(Offer { left: 5, right: 6 }, 5)] }.load() is none
-  expect SavedGame { ..saved, guesses: no_guesses }.load()?.stage() == :telling
+  expect reloaded(SavedGame { ..saved, turns: [(Offer { left: 5, right: 6 }, 5)] }) is none
+  expect reloaded(SavedGame { ..saved, revealed_guesses: none_for_either })?.stage() == :telling
 }
 
 fn Game.suspect_in_private(edit self, player: Player, hunch: Hope?) {
@@ -124,7 +132,7 @@ test "each move keeps the hunch that its player held then, whatever is marked or
     ways = game.story.options()
     expect not game.choose(map.opening)
     expect game.choose(ways[0]) or game.pass(Offer { left: ways[0], right: ways[1] })
-    expect json.decode<SavedGame>(json.encode(game.saved())).load() == game
+    expect reloaded(game.saved()) == game
   }
 
   ended = copy game
@@ -139,9 +147,9 @@ test "each move keeps the hunch that its player held then, whatever is marked or
 test "a saved game has a hunch or a blank for every move, unless it's from before hunches" {
   var game = drawn_game()
   expect game.pass(Offer { left: 1, right: 2 })
-  expect SavedGame { ..game.saved(), past_hunches: none }.load() == game
+  expect reloaded(SavedGame { ..game.saved(), past_hunches: none }) == game
   for count in [0, 2] {
-    expect SavedGame { ..game.saved(), past_hunches: List.filled(count, some(Hope.love)) }.load()
+    expect reloaded(SavedGame { ..game.saved(), past_hunches: List.filled(count, some(Hope.love)) })
       is none
   }
 }
@@ -180,7 +188,7 @@ test "a saved game keeps the hope that was put back, which can't be the one that
   game.look(:second)
   game.draw_another(1)
   game.hide()
-  expect json.decode<SavedGame>(json.encode(game.saved())).load() == game
-  expect SavedGame { ..game.saved(), put_back: Both { first: none, second: :shared } }.load()
+  expect reloaded(game.saved()) == game
+  expect reloaded(SavedGame { ..game.saved(), put_back: Both { first: none, second: :shared } })
     is none
 }

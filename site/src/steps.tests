@@ -1,10 +1,10 @@
 // Steps that the page tests share. Ada is the first player, and Ben is the second.
-import json { Json }
+import json
 import test_tabs { BrowserTab, css, open_tab, wait }
-import ./game { SavedGame }
 import ./hopes { Hope }
 import ./map { Scene }
 import ./players { Both }
+import ./saved_form { Saved, SavedGame }
 import ./shelf { Book }
 import ./story { Offer }
 
@@ -52,12 +52,9 @@ pub fn begin_with_hopes(adas: Str, bens: Str, has_drawn: Bool = true) -> Browser
   tab
 }
 
-data Stored { names: Both<Text>, book: Book, playing: SavedGame? }
-Stored is Json
-
 pub fn saved_game(tab: BrowserTab) -> SavedGame {
   text = tab.stored(:session, "sitting") else panic("the sitting is saved")
-  json.decode<Stored>(text).playing else panic("a game is saved")
+  json.decode<Saved>(text).playing else panic("a game is saved")
 }
 
 pub table Screen | turns_played: Int {
@@ -95,14 +92,14 @@ pub fn saved_at(
     has_drawn: Both { first: true, second: screen != :drawing },
     turns: wedding_turns[..screen.turns_played],
     offer: if screen == :choosing { wedding_turns[screen.turns_played].0 } else { none },
-    guesses: if screen == :revealed { guesses } else { none },
+    revealed_guesses: if screen == :revealed { guesses } else { none },
     hidden_guesses: if screen == :guessed { guesses } else { none },
     hunches: Both { first: hunch, second: hunch },
     past_hunches: List.filled(2 * screen.turns_played + Int(screen == :choosing), hunch),
     put_back,
   }
 
-  json.encode(Stored { names, book, playing: if screen == :home { none } else { game } })
+  json.encode(Saved { names, book, playing: if screen == :home { none } else { game } })
 }
 
 pub fn resume(tab: BrowserTab, saved: Str) {

@@ -2,7 +2,7 @@
 // here is given a secret, so how a press is taken can't give one away.
 import json { Json }
 import page
-import ./sitting
+import ./tab_storage
 import ./views/point { Point }
 
 const wary_time = 1.5s
@@ -24,7 +24,7 @@ fn within_reach(spot: Point) -> Area {
 }
 
 // Where the button was. A reload puts a private card away too, so this has to outlast one.
-var vacated: List<Area> = json.try_decode<List<Area>>(sitting.vacated_note()) else []
+var vacated: List<Area> = json.try_decode<List<Area>>(tab_storage.vacated_note()) else []
 
 // Where the pointer last went down. A click doesn't say, since the browser moves a tap onto the
 // nearest button.
@@ -41,7 +41,7 @@ task stop_being_wary {
 
 fn vacate(areas: List<Area>) {
   @vacated = areas
-  sitting.keep_vacated_note(if areas.is_empty() { none } else { json.encode(areas) })
+  tab_storage.keep_vacated_note(if areas.is_empty() { none } else { json.encode(areas) })
 }
 
 fn is_vacated(spot: Point) -> Bool { @vacated.any(area => area.has(spot)) }

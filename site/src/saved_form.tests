@@ -2,8 +2,8 @@ import ./steps { Screen, saved_at }
 
 test "a save that's cut short anywhere is known to be unreadable" {
   whole = saved_at(Screen.all[each(0..Screen.all.size)])
-  expect read_saved(whole) is some(saved) and saved.unread is none
+  expect from_text(whole) is some(saved) and saved.unread is none
   for size in 0..whole.size {
-    expect read_saved(whole.first_bytes(size)) is some(cut) and cut.unread is not none
+    expect from_text(whole.first_bytes(size)) is some(cut) and cut.unread is not none
   }
 }
