@@ -22,19 +22,19 @@ claim never uses Game.new except [sitting.deal_hopes]
 claim never uses Game.draw_another except [sitting.draw_another]
 
 // No press shows or changes a secret unless it was found to be meant.
-claim before Game.turn_over(_) { stray.is_meant returned true }
-claim before Game.look(_, _) { stray.is_meant returned true }
-claim before Game.draw_another(_, _) { stray.is_meant returned true }
-claim before Game.set_hunch(_, _) { stray.is_meant returned true }
-claim before Game.guess(_, _) { stray.is_meant returned true }
+claim before Game.turn_over(_) { stray.end_press returned :meant }
+claim before Game.look(_, _) { stray.end_press returned :meant }
+claim before Game.draw_another(_, _) { stray.end_press returned :meant }
+claim before Game.set_hunch(_, _) { stray.end_press returned :meant }
+claim before Game.guess(_, _) { stray.end_press returned :meant }
 
 // Loading a game replays its moves, and otherwise they're made only by playing the marked cards.
-claim before sitting.play_cards() { stray.is_meant returned true }
+claim before sitting.play_cards() { stray.end_press returned :meant }
 claim never uses Game.choose except [sitting.play_cards, game.Snapshot.replay]
 claim never uses Game.pass except [sitting.play_cards, game.Snapshot.replay]
 
 view Page() {
-  <main class="page dark {sitting.book.name}" on.pointerdown={stray.note_press(event)}>
+  <main class="page dark {sitting.book.name}" on.pointerdown={stray.begin_press(event)}>
     if sitting.playing is some(current) { <Play current={current}/> } else { <Home/> }
   </main>
 }

@@ -10,6 +10,8 @@ const wary_time = 1.5s
 // A finger that lands this near a button may still press it.
 const finger_reach = 16.0
 
+pub type Press = meant | stray
+
 // A part of the window.
 data Area { x: F64, y: F64, width: F64, height: F64 }
 Area is Json
@@ -46,11 +48,20 @@ fn vacate(areas: List<Area>) {
 
 fn is_vacated(spot: Point) -> Bool { @vacated.any(area => area.has(spot)) }
 
-// A press doesn't bubble out of a dialog, so one that asks `is_meant` has to call this too.
-pub fn note_press(down: PointerEvent) {
+// A press doesn't bubble out of a dialog, so one that calls `end_press` has to call this too.
+pub fn begin_press(down: PointerEvent) {
   spot = Point { x: down.client_x, y: down.client_y }
   @pressed_at = spot
   @began_stray = is_vacated(spot)
+}
+
+// Ends the press that made this click. It was stray if its spot was vacated when it began, or has
+// been since.
+pub fn end_press(click: PointerEvent) -> Press {
+  spot = spot_of(click) else return :meant
+  is_stray = @began_stray or is_vacated(spot)
+  @began_stray = false
+  if is_stray { :stray } else { :meant }
 }
 
 // A click that comes from a key has no spot.
@@ -58,16 +69,10 @@ fn spot_of(click: PointerEvent) -> Point? {
   if click.click_count > 0 { @pressed_at } else { none }
 }
 
-// Call this as the button that matches `selector` goes, with the click on it if that's why.
-pub fn note_going(selector: Str, click: PointerEvent?) {
-  box = page.rect(selector) else return
+// Call this just before the button with this id goes, with the click on it if that's why.
+pub fn note_going(button_id: Str, click: PointerEvent?) {
+  box = page.rect(page.id_selector(button_id)) else return
   var areas: List<Area> = [Area { x: box.x, y: box.y, width: box.width, height: box.height }]
   if click is some(own) and spot_of(own) is some(spot) { areas.push(within_reach(spot)) }
   vacate(areas)
-}
-
-// A press is stray if its spot was vacated when it began, or has been since.
-pub fn is_meant(click: PointerEvent) -> Bool {
-  spot = spot_of(click) else return true
-  not replace(edit @began_stray, false) and not is_vacated(spot)
 }

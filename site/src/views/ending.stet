@@ -49,7 +49,7 @@ pub view Guessing(current: Game) {
     <button
       class="go"
       disabled={not awaited.is_empty()}
-      on.click={if stray.is_meant(event) { sitting.turn_over() }}
+      on.click={if stray.end_press(event) == :meant { sitting.turn_over() }}
     >
       "Turn over the hopes"
     </button>

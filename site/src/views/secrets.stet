@@ -18,6 +18,10 @@ import ./tags { HopeTag, Leanings }
 const time_to_look_away = 800ms
 const longest_look = 30s
 
+// The ids by which stray.stet measures these buttons as they go.
+const show_button = "show-card"
+const hide_button = "hide-card"
+
 pub type Card = hope | guess
 
 data Request { player: Player, card: Card }
@@ -30,12 +34,17 @@ tested claim sitting.playing?.looking is none or sitting.playing?.looking == @as
 pub fn ask_to_look(player: Player, card: Card) { @asking = Request { player, card } }
 
 fn show(player: Player, click: PointerEvent) {
-  stray.note_going(".private .go", click)
+  stray.note_going(show_button, click)
   sitting.look(player)
 }
 
 fn put_away(click: PointerEvent? = none) {
-  stray.note_going(".shown .go", click)
+  stray.note_going(hide_button, click)
+  close_dialog()
+}
+
+// The warning goes by this alone, since it has no closing button to be wary of afterward.
+fn close_dialog() {
   sitting.hide()
   @asking = none
 }
@@ -74,8 +83,8 @@ pub view PrivateLook(current: Game) {
   <dialog.Dialog
     class="private {player.name}"
     aria-label="{name_of(player)}’s {card.name}"
-    on.close={put_away()}
-    on.pointerdown={stray.note_press(event)}
+    on.close={if current.looking is none { close_dialog() } else { put_away() }}
+    on.pointerdown={stray.begin_press(event)}
   >
     if current.private_hope() is some(hope) {
       <ShownCard card={card}>
@@ -117,20 +126,21 @@ view Warning(player: Player, card: Card) {
   // By the time that they come back to this page, it may have another game.
   task close_on_leaving {
     await Window.wait_for(["visibilitychange"])
-    put_away()
+    close_dialog()
   }
 
   <div class="secret">
     <h2>"{name_of(player.other())}, look away"</h2>
     <p class="aside">"The next card is for {name_of(player)} alone."</p>
     <button
+      id={show_button}
       class="go"
       disabled={not @is_ready}
-      on.click={if stray.is_meant(event) { show(player, event) }}
+      on.click={if stray.end_press(event) == :meant { show(player, event) }}
     >
       "I’m {name_of(player)}. Show my {card.name}"
     </button>
-    <button class="ghost" on.click={put_away()}>"Not now"</button>
+    <button class="ghost" on.click={close_dialog()}>"Not now"</button>
   </div>
 }
 
@@ -151,7 +161,9 @@ view ShownCard(card: Card, children: view()) {
       <div class="secret">children()</div>
       <p class="more" aria-hidden="true">"More below"<Icon name={icons.chevrons_down}/></p>
     </div>
-    <button class="go" on.click={put_away(click: event)}>"Hide my {card.name}"</button>
+    <button id={hide_button} class="go" on.click={put_away(click: event)}>
+      "Hide my {card.name}"
+    </button>
   </div>
 }
 
@@ -173,7 +185,7 @@ view DrawAnother(put_back: Hope?) {
     if put_back is some(hope) {
       <p>"You put back “{sitting.words.label(hope)}”."</p>
     } else {
-      <button on.click={if stray.is_meant(event) { sitting.draw_another() }}>
+      <button on.click={if stray.end_press(event) == :meant { sitting.draw_another() }}>
         <Icon name={icons.shuffle}/>"Draw another"
       </button>
     }
@@ -186,15 +198,7 @@ view Hunch(friend: Player, own: Hope, hunch: Hope?, told: Story) {
     <p class="aside">
       if hunch is none { "Mark a hope, to try it out." } else { "Press it again to clear it." }
     </p>
-    <Choices
-      own={own}
-      marked={hunch}
-      on.pick={
-        if stray.is_meant(value.click) {
-          sitting.set_hunch(if hunch == value.hope { none } else { value.hope })
-        }
-      }
-    />
+    <Choices card={:hope} own={own} marked={hunch}/>
     <div class="outlook" role="status">
       if hunch is some(hope) and Outlook.of(told, own, hope) is some(ahead) {
         <Prospects ahead={ahead}/>
@@ -203,16 +207,22 @@ view Hunch(friend: Player, own: Hope, hunch: Hope?, told: Story) {
   </section>
 }
 
-data Pick { hope: Hope, click: PointerEvent }
+// The six hopes that the friend may hold, to mark a hunch among on a hope's card, or a guess on a
+// guess's. The card's heading labels them.
+view Choices(card: Card, own: Hope, marked: Hope?) {
+  fn mark(hope: Hope) {
+    match card {
+      :hope => sitting.set_hunch(if marked == hope { none } else { hope })
+      :guess => sitting.guess(hope)
+    }
+  }
 
-// The six hopes that the friend may hold. The card's heading labels them.
-view Choices(own: Hope, marked: Hope?, on.pick: Pick) {
   <div class="choices" role="group" aria-labelledby="friends-hope">
     for hope in partners(own) {
       <button
         class="plain"
         aria-pressed={marked == hope}
-        on.click={on.pick(Pick { hope, click: event })}
+        on.click={if stray.end_press(event) == :meant { mark(hope) }}
       >
         <HopeTag hope={hope}/>
       </button>
@@ -226,11 +236,7 @@ view Guess(friend: Player, own: Hope, hunch: Hope?, guessed: Hope?) {
     if hunch is some(hope) {
       <p class="last-hunch">"At the ending, your hunch was “{sitting.words.label(hope)}”."</p>
     }
-    <Choices
-      own={own}
-      marked={guessed}
-      on.pick={if stray.is_meant(value.click) { sitting.guess(value.hope) }}
-    />
+    <Choices card={:guess} own={own} marked={guessed}/>
     <p class="aside">
       if guessed is some(hope) {
         "Your guess is “{sitting.words.label(hope)}”. You can change it until the hopes are turned over."

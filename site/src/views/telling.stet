@@ -46,7 +46,7 @@ pub view Telling(told: Story) {
         <button
           class="go"
           disabled={@marked.size < @needed}
-          on.click={if stray.is_meant(event) { sitting.play_cards() }}
+          on.click={if stray.end_press(event) == :meant { sitting.play_cards() }}
         >
           if @is_choosing {
             "Let it happen"
