@@ -2,11 +2,12 @@ import ./game { Game }
 import ./reading
 import ./sitting
 import ./stray
+import ./views/drawing { Drawing }
 import ./views/ending { Guessing, Reveal }
 import ./views/home { Home }
 import ./views/journal { Journal }
 import ./views/looking_back { LookingBack }
-import ./views/secrets { Drawing, PrivateLook }
+import ./views/secrets { PrivateLook }
 import ./views/strings { Strings }
 import ./views/telling { Telling }
 import ./views/top_bar { TopBar }

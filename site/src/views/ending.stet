@@ -8,7 +8,8 @@ import ../sitting { name_of }
 import ../stray
 import ../verdict { Verdict, judge }
 import ./cradle { Cradle }
-import ./secrets { HopeCard, ask_to_look }
+import ./hope_card { HopeCard }
+import ./secrets { ask_to_look }
 import ./tags { Leanings }
 
 pub view Guessing(current: Game) {

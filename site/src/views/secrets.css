@@ -1,50 +1,11 @@
-.drawing, .secret, .hope-card {
+.secret {
   display: grid;
   gap: 1rem;
   justify-items: center;
   text-align: center;
 }
 
-.drawing { max-width: 40rem; margin: 3vh auto }
 h2 { font-size: 2.1rem; line-height: 1.15 }
-
-.backs {
-  display: grid;
-  grid-template-columns: repeat(2, minmax(0, 13.5rem));
-  gap: 6%;
-  justify-content: center;
-  width: 100%;
-  margin: 1.2rem 0;
-}
-
-.back {
-  display: grid;
-  gap: 1rem;
-  justify-items: center;
-  padding: 1.6rem 0.9rem;
-  border: 6px double var(--player);
-  border-radius: 1.1rem;
-  background: var(--cloth);
-  color: var(--player);
-  font: 1.15rem var(--serif);
-  text-align: center;
-  white-space: normal;
-  rotate: -3deg;
-  transition: rotate 0.25s, translate 0.25s;
-}
-
-.back.second { rotate: 3deg }
-.back:hover { translate: 0 -0.4rem }
-.back.drawn { border-color: var(--seam); color: var(--faint); rotate: 0deg }
-
-.back svg {
-  width: 85%;
-  height: auto;
-  fill: none;
-  stroke: currentColor;
-  stroke-width: 1.5;
-  stroke-linejoin: round;
-}
 
 .private { width: 33rem; border: 1px solid var(--player); background: var(--cloth) }
 .private::backdrop { background: #171d2ee8 }
@@ -115,20 +76,6 @@ h2 { font-size: 2.1rem; line-height: 1.15 }
 .choices button:hover { border-color: var(--faint) }
 .choices button[aria-pressed="true"] { border-color: var(--player); background: var(--seam) }
 
-.hope-card {
-  align-content: center;
-  gap: 0.6rem;
-  width: 100%;
-  padding: 1.3rem 1rem;
-  border-top: 0.5rem solid var(--player);
-  border-radius: 0.8rem;
-  background: var(--paper);
-  color: var(--ink);
-  animation: turn-over 0.5s backwards;
-  --faint: #6a6070;
-}
-
-.wish { font: italic 1.6rem / 1.2 var(--serif); text-wrap: balance }
 .granting { display: grid; gap: 0.7rem; align-content: start; padding: 0; list-style: none }
 .granting li { display: grid; justify-items: center }
 cite { font: 1.1rem / 1.5 var(--serif) }
@@ -163,8 +110,7 @@ cite { font: 1.1rem / 1.5 var(--serif) }
 
 @media (width < 50rem) {
   .secret:has(.hunch) { gap: 0.6rem }
-  .secret:has(.hunch) .hope-card { gap: 0.3rem; padding: 0.5rem }
-  .secret:has(.hunch) .wish { font-size: 1.15rem }
+  .secret:has(.hunch) { --hope-gap: 0.3rem; --hope-padding: 0.5rem; --hope-wish-size: 1.15rem }
 }
 
 /* A short window, such as a deep zoom makes, gives nearly all of its height to the card's contents. */
@@ -176,7 +122,6 @@ cite { font: 1.1rem / 1.5 var(--serif) }
   .scroller { --more-height: 1.25rem }
   .secret, .guess { gap: 0.5rem }
   .secret h2 { font-size: 1.15rem }
-  .secret .hope-card { align-content: start; gap: 0.3rem; padding: 0.3rem 0.5rem }
-  .secret .wish { font-size: 1.15rem }
+  .secret { --hope-align: start; --hope-gap: 0.3rem; --hope-padding: 0.3rem 0.5rem; --hope-wish-size: 1.15rem }
   .choices button { padding: 0.35rem 0 }
 }

@@ -11,6 +11,7 @@ import ../players { Player }
 import ../sitting { name_of }
 import ../story { Story }
 import ../stray
+import ./hope_card { HopeCard }
 import ./prospects { Prospects }
 import ./tags { HopeTag, Leanings }
 
@@ -47,34 +48,6 @@ fn put_away(click: PointerEvent? = none) {
 fn close_dialog() {
   sitting.hide()
   @asking = none
-}
-
-pub view Drawing(current: Game) {
-  <section class="drawing">
-    <p class="eyebrow">{sitting.words.title}</p>
-    <h2 tabindex="-1" autofocus>{sitting.words.title_of(map.opening)}</h2>
-    <p class="prose">{sitting.words.events[map.opening].text}</p>
-    <div class="backs">
-      for player in Player.all {
-        has_drawn = current.has_drawn.of(player)
-        <button
-          class="plain back {player.name}"
-          class.drawn={has_drawn}
-          on.click={ask_to_look(player, :hope)}
-        >
-          <svg viewBox="0 0 120 150" aria-hidden="true">
-            <path d="M 20 12 H 100 L 20 96 L 60 138 L 100 96 L 20 12 V 138 L 100 54 L 60 12 L 20 54 L 100 138 V 12 M 20 138 H 100"/>
-          </svg>
-          if has_drawn {
-            "{name_of(player)} has drawn"
-          } else {
-            "{name_of(player)}, draw your hope"
-          }
-        </button>
-      }
-    </div>
-    <p class="aside">"Draw one at a time. The story begins when you both have a hope."</p>
-  </section>
 }
 
 pub view PrivateLook(current: Game) {
@@ -244,13 +217,5 @@ view Guess(friend: Player, own: Hope, hunch: Hope?, guessed: Hope?) {
         "It’s one of these six, since it answers a different question from yours."
       }
     </p>
-  </div>
-}
-
-pub view HopeCard(heading: Str, hope: Hope) {
-  <div class="hope-card">
-    <p class="eyebrow">{heading}</p>
-    <p class="wish">{sitting.words.wish(hope)}</p>
-    <HopeTag hope={hope}/>
   </div>
 }
