@@ -1,26 +1,79 @@
-.secret {
-  display: grid;
-  gap: 1rem;
-  justify-items: center;
-  text-align: center;
+/* The card's sizes and gaps are all set here, for each kind of window. The rules further down only
+   use them, as does hope_card.css for those that begin with --hope-.
+
+   The pointer is still on the closing button when the friend looks back, so the card's height goes
+   by the window alone, and no secret can move that button. */
+.private {
+  --card-width: 33rem;
+  --card-height: min(35rem, 100dvh - 6rem);
+  --card-gap: 1rem;
+  --guess-gap: 1.2rem;
+  --heading-size: 2.1rem;
+  --hunch-heading-size: 1.15rem;
+  --hunch-padding: 0.6rem 0.25rem;
+  --choice-padding: 0.9rem;
+  --more-height: 1.75rem;
 }
 
-h2 { font-size: 2.1rem; line-height: 1.15 }
+@media (width < 30rem) {
+  .private { --card-height: min(37rem, 100dvh - 6rem) }
+}
 
-.private { width: 33rem; border: 1px solid var(--player); background: var(--cloth) }
+/* The hunch goes beside the hope if there's room. Otherwise the hope shrinks, to keep both in view. */
+@media (width >= 50rem) {
+  .private { --hunch-heading-size: 1.4rem; --hunch-padding: 0.8rem 1rem }
+  .private:has(.hunch) { --card-width: 56rem; --card-gap: 0.7rem 1.4rem }
+  .secret:has(.hunch) { grid-template-columns: 1.15fr 1fr }
+  .hunch { grid-area: 1 / 2 / 4 }
+}
+
+@media (width < 50rem) {
+  .private:has(.hunch) {
+    --card-gap: 0.6rem;
+    --hope-gap: 0.3rem;
+    --hope-padding: 0.5rem;
+    --hope-wish-size: 1.15rem;
+  }
+}
+
+/* A short window, such as a deep zoom makes, gives nearly all of its height to the card's contents.
+   A card with a hunch keeps what's set for it above. */
+@media (height < 22rem) {
+  .private {
+    --card-height: calc(100dvh - 1rem);
+    --card-gap: 0.5rem;
+    --guess-gap: 0.5rem;
+    --heading-size: 1.15rem;
+    --hunch-heading-size: 1.15rem;
+    --choice-padding: 0.35rem;
+    --more-height: 1.25rem;
+    --hope-align: start;
+    --hope-gap: 0.3rem;
+    --hope-padding: 0.3rem 0.5rem;
+    --hope-wish-size: 1.15rem;
+    max-height: 100dvh;
+    padding: 0.25rem 0.5rem;
+  }
+
+  .private > .secret { padding-block: 0.5rem }
+  .shown .go { padding-block: 0.3rem }
+}
+
+.private { width: var(--card-width); border: 1px solid var(--player); background: var(--cloth) }
 .private::backdrop { background: #171d2ee8 }
 
-/* The pointer is still on the closing button when the friend looks back, so no secret may move it. */
+.secret { display: grid; gap: var(--card-gap); justify-items: center; text-align: center }
+h2 { font-size: var(--heading-size); line-height: 1.15 }
+
 .shown {
   display: grid;
   grid-template-rows: minmax(0, 1fr) auto;
   gap: 0.25rem;
-  height: min(35rem, 100dvh - 6rem);
+  height: var(--card-height);
 }
 
 /* A hunch makes the card longer, so scrolling past its end mustn't move the shared screen. */
 .scroller {
-  --more-height: 1.75rem;
   display: flex;
   flex-direction: column;
   overflow-y: auto;
@@ -50,11 +103,7 @@ h2 { font-size: 2.1rem; line-height: 1.15 }
   font-weight: 600;
 }
 
-@media (width < 30rem) {
-  .shown { height: min(37rem, 100dvh - 6rem) }
-}
-
-.guess { display: grid; gap: 1.2rem; align-content: start; width: 100% }
+.guess { display: grid; gap: var(--guess-gap); align-content: start; width: 100% }
 
 /* There's a column for each of the two questions. */
 .choices {
@@ -67,7 +116,7 @@ h2 { font-size: 2.1rem; line-height: 1.15 }
 .choices button {
   display: grid;
   place-items: center;
-  padding: 0.9rem 0;
+  padding: var(--choice-padding) 0;
   border: 2px solid var(--seam);
   border-radius: 0.6rem;
 }
@@ -94,34 +143,8 @@ cite { font: 1.1rem / 1.5 var(--serif) }
 .another button:hover { background: var(--seam) }
 
 .hunch, .outlook { display: grid; gap: 0.4rem; align-content: start; width: 100% }
-.hunch { padding: 0.6rem 0.25rem; border-radius: 0.8rem; background: var(--night) }
-.hunch h2 { font-size: 1.15rem }
+.hunch { padding: var(--hunch-padding); border-radius: 0.8rem; background: var(--night) }
+.hunch h2 { font-size: var(--hunch-heading-size) }
 .hunch .choices { gap: 0.3rem }
 .hunch .choices button { padding: 0.35rem 0 }
 .hunch .choices :global(.hope-tag) { padding-inline: 0.35rem }
-
-/* The hunch goes beside the hope if there's room. Otherwise the hope shrinks, to keep both in view. */
-@media (width >= 50rem) {
-  .private:has(.hunch) { width: 56rem }
-  .secret:has(.hunch) { grid-template-columns: 1.15fr 1fr; gap: 0.7rem 1.4rem }
-  .hunch { grid-area: 1 / 2 / 4; padding: 0.8rem 1rem }
-  .hunch h2 { font-size: 1.4rem }
-}
-
-@media (width < 50rem) {
-  .secret:has(.hunch) { gap: 0.6rem }
-  .secret:has(.hunch) { --hope-gap: 0.3rem; --hope-padding: 0.5rem; --hope-wish-size: 1.15rem }
-}
-
-/* A short window, such as a deep zoom makes, gives nearly all of its height to the card's contents. */
-@media (height < 22rem) {
-  .private { max-height: 100dvh; padding: 0.25rem 0.5rem }
-  .private > .secret { padding-block: 0.5rem }
-  .shown { height: calc(100dvh - 1rem) }
-  .shown .go { padding-block: 0.3rem }
-  .scroller { --more-height: 1.25rem }
-  .secret, .guess { gap: 0.5rem }
-  .secret h2 { font-size: 1.15rem }
-  .secret { --hope-align: start; --hope-gap: 0.3rem; --hope-padding: 0.3rem 0.5rem; --hope-wish-size: 1.15rem }
-  .choices button { padding: 0.35rem 0 }
-}
