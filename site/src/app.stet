@@ -29,10 +29,10 @@ claim before Game.draw_another(_, _) { stray.end_press returned :meant }
 claim before Game.set_hunch(_, _) { stray.end_press returned :meant }
 claim before Game.guess(_, _) { stray.end_press returned :meant }
 
-// Loading a game replays its moves, and otherwise they're made only by playing the marked cards.
-claim before sitting.play_cards() { stray.end_press returned :meant }
-claim never uses Game.choose except [sitting.play_cards, game.Snapshot.replay]
-claim never uses Game.pass except [sitting.play_cards, game.Snapshot.replay]
+// Loading a game replays its moves, and otherwise they're made only from the marked events.
+claim before sitting.make_move() { stray.end_press returned :meant }
+claim never uses Game.choose except [sitting.make_move, game.Snapshot.replay]
+claim never uses Game.pass except [sitting.make_move, game.Snapshot.replay]
 
 view Page() {
   <main class="page dark {sitting.book.name}" on.pointerdown={stray.begin_press(event)}>

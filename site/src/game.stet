@@ -8,6 +8,7 @@ import ./moves
 import ./players { Both, Player }
 import ./story { Offer, Story, Turn }
 
+part actions
 part hindsight
 part one_chance
 part secrecy

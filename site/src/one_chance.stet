@@ -1,12 +1,12 @@
 // The proof that nobody loses a hope that they didn't put back, or gets a second chance to.
 part of game
 
-// Makes any move, and looks at what became of this player's hope. Nothing has to call this.
-pub fn changes_a_hope_once_at_most(take game: Game, move: Move, player: Player) -> Bool {
+// Performs any action, and looks at what became of this player's hope. Nothing has to call this.
+pub fn changes_a_hope_once_at_most(take game: Game, action: Action, player: Player) -> Bool {
   claim result
 
   before = copy game
-  _ = game.make(move)
+  _ = game.perform(action)
   has_begun = before.has_drawn.first and before.has_drawn.second
   if has_begun and game.stage() == :drawing { return false }
 
@@ -15,7 +15,7 @@ pub fn changes_a_hope_once_at_most(take game: Game, move: Move, player: Player) 
     return game.put_back.of(player) == before.put_back.of(player)
   }
 
-  move is :draw_another(_)
+  action is :draw_another(_)
     and before.looking == player
     and not has_begun
     and before.put_back.of(player) is none

@@ -14,8 +14,8 @@ pub data Sitting {
   playing: Game?,
   // The events that are marked on the shared screen, but not yet played.
   marked: List<Scene>,
-  // This gives every look something to save, so a save that fails after one doesn't point to a
-  // hunch, or to a hope that was put back.
+  // Counting private cards gives every look something to save, so a save that fails after one
+  // doesn't point to a hunch, or to a hope that was put back.
   cards_put_away: Int,
 }
 

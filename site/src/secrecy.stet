@@ -2,31 +2,6 @@
 // on.
 part of game
 
-pub type Move =
-  | look(Player)
-  | hide
-  | draw_another(Pick)
-  | choose(Scene)
-  | pass(Offer)
-  | set_hunch(Hope?)
-  | guess(Hope)
-  | turn_over
-
-fn Game.make(edit self, move: Move) -> Bool {
-  match move {
-    :look(player) => @look(player)
-    :hide => @hide()
-    :draw_another(pick) => @draw_another(pick)
-    :choose(scene) => return @choose(scene)
-    :pass(offer) => return @pass(offer)
-    :set_hunch(hunch) => @set_hunch(hunch)
-    :guess(hope) => @guess(hope)
-    :turn_over => @turn_over()
-  }
-
-  true
-}
-
 // Whether two games are the same but for the hopes that are held, and any that were put back.
 fn differ_only_in_deals(game: Game, twin: Game) -> Bool {
   twin == Game { ..game, dealt: twin.dealt, put_back: twin.put_back }
@@ -38,14 +13,14 @@ fn drew_alike(game: Game, twin: Game, player: Player) -> Bool {
     and twin.put_back.of(player) == game.put_back.of(player)
 }
 
-// Makes the same move in two games that differ only in their deals. They still differ only in their
-// deals afterward, so this holds for any run of moves. Nothing has to call it.
-pub fn hides_the_deal(take game: Game, take twin: Game, player: Player, move: Move) -> Bool {
+// Performs the same action in two games that differ only in their deals. They still differ only in
+// their deals afterward, so this holds for any run of actions. Nothing has to call it.
+pub fn hides_the_deal(take game: Game, take twin: Game, player: Player, action: Action) -> Bool {
   claim result
 
   if not differ_only_in_deals(game, twin) { return true }
   had_drawn_alike = drew_alike(game, twin, player)
-  if game.make(move) != twin.make(move) { return false }
+  if game.perform(action) != twin.perform(action) { return false }
   if not differ_only_in_deals(game, twin) or twin.stage() != game.stage() { return false }
   if twin.yet_to_guess() != game.yet_to_guess() { return false }
   if twin.private_guess() != game.private_guess() { return false }
@@ -87,17 +62,17 @@ fn Game.had_guessed(self, player: Player, hope: Hope) -> Game {
 }
 
 // Likewise for two games that differ only in what one player guesses, whenever they do.
-pub fn hides_a_guess(take game: Game, player: Player, other_guess: Hope, move: Move) -> Bool {
+pub fn hides_a_guess(take game: Game, player: Player, other_guess: Hope, action: Action) -> Bool {
   claim result
 
   var twin = game.had_guessed(player, other_guess)
-  twins_move: Move = if move is :guess(_) and game.looking == player {
+  twins_action: Action = if action is :guess(_) and game.looking == player {
     :guess(other_guess)
   } else {
-    move
+    action
   }
 
-  if game.make(move) != twin.make(twins_move) { return false }
+  if game.perform(action) != twin.perform(twins_action) { return false }
   if twin != game.had_guessed(player, other_guess) or twin.stage() != game.stage() { return false }
   if twin.yet_to_guess() != game.yet_to_guess() { return false }
   if twin.private_hope() != game.private_hope() { return false }
@@ -125,18 +100,18 @@ pub fn hides_the_hunches(
   take twin: Game,
   player: Player,
   other_hunch: Hope?,
-  move: Move,
+  action: Action,
 ) -> Bool {
   claim result
 
   if not differ_only_in_hunches(game, twin, player) { return true }
-  twins_move: Move = if move is :set_hunch(_) and game.looking == player {
+  twins_action: Action = if action is :set_hunch(_) and game.looking == player {
     :set_hunch(other_hunch)
   } else {
-    move
+    action
   }
 
-  if game.make(move) != twin.make(twins_move) { return false }
+  if game.perform(action) != twin.perform(twins_action) { return false }
   if not differ_only_in_hunches(game, twin, player) or twin.stage() != game.stage() { return false }
   if twin.yet_to_guess() != game.yet_to_guess() { return false }
   if twin.private_hope() != game.private_hope() { return false }

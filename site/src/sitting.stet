@@ -82,14 +82,14 @@ pub fn draw_another() {
   change(current => current.draw_another(Random.below(2)))
 }
 
-// Marking one card too many lets go of the earliest.
-pub fn toggle_card(scene: Scene, needed: Int) {
+// Marking one event too many lets go of the earliest.
+pub fn toggle_mark(scene: Scene, needed: Int) {
   if @now.marked.has(scene) { return @now.marked.retain(other => other != scene) }
   if @now.marked.size == needed { _ = @now.marked.remove(0) }
   @now.marked.push(scene)
 }
 
-pub fn play_cards() {
+pub fn make_move() {
   match replace(edit @now.marked, []).sorted() {
     [scene] => change(current => _ = current.choose(scene))
     [left, right] => change(current => _ = current.pass(Offer { left, right }))

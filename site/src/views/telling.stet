@@ -38,7 +38,7 @@ pub view Telling(told: Story) {
             told={told}
             letter={letters[i]}
             is_marked={@marked.has(scene)}
-            on.toggle={sitting.toggle_card(scene, @needed)}
+            on.toggle={sitting.toggle_mark(scene, @needed)}
           />
         }
       </div>
@@ -46,7 +46,7 @@ pub view Telling(told: Story) {
         <button
           class="go"
           disabled={@marked.size < @needed}
-          on.click={if stray.end_press(event) == :meant { sitting.play_cards() }}
+          on.click={if stray.end_press(event) == :meant { sitting.make_move() }}
         >
           if @is_choosing {
             "Let it happen"
