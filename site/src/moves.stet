@@ -4,7 +4,7 @@ import ./map { Scene, exits }
 import ./players { Player }
 import ./story { Story, scene_after }
 
-// The opening offer has turn 0. `options` were in front of the player, who picked one or two.
+// `options` were in front of the player, who picked one or two.
 pub data Move {
   player: Player,
   turn: Int,
@@ -13,13 +13,16 @@ pub data Move {
   picked: List<Scene>,
 }
 
+// The turn that a move belongs to, whether or not it's been made. The opening offer has turn 0.
+pub fn turn_of(number: Int) -> Int { (number + 1) / 2 }
+
 pub fn move_at(told: Story, number: Int) -> Move {
   require 0 <= number < told.move_count()
 
   played = number / 2
   offer = told.turns.get(played)?.received else told.offer else panic("this move has been made")
   pair = [offer.left, offer.right]
-  turn = (number + 1) / 2
+  turn = turn_of(number)
   player: Player = if turn % 2 == 1 { :first } else { :second }
   if number % 2 == 0 {
     Move {

@@ -56,6 +56,9 @@ pub fn Story.scene(self) -> Scene { scene_after(@turns, @turns.size) }
 
 pub fn Story.is_over(self) -> Bool { @turns.size == turn_count }
 
+// Whether the holder's next move is a choice, and not an offer.
+pub fn Story.is_choosing(self) -> Bool { @offer is not none }
+
 // A move is a choice or an offer.
 pub fn Story.move_count(self) -> Int {
   2 * @turns.size + (if @offer is none { 0 } else { 1 })

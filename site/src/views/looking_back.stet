@@ -36,9 +36,10 @@ pub view LookingBack(told: Story, dealt: Deal, beads: [Bead]) {
     </figure>
     <div class="account">
       if missed is some(miss) {
+        losing = beads[miss.losing_move(told)]
         <h2>"Turn {last_turn} was the last when both hopes could still come true"</h2>
-        <p class="prose cause">{slip(told, miss)}</p>
-        <p class="prose misreading">{misreading(beads, miss.losing_move(told))}</p>
+        <p class="prose cause">{slip(told, miss, losing)}</p>
+        <p class="prose misreading">{misreading(beads, losing)}</p>
         <NearlyTold miss={miss} dealt={dealt}/>
       } else {
         <h2>"Both hopes stayed in reach right up to turn {last_turn}"</h2>
@@ -53,31 +54,29 @@ pub view LookingBack(told: Story, dealt: Deal, beads: [Bead]) {
 }
 
 // The move that put the agreement out of reach.
-fn slip(told: Story, miss: Miss) -> Text {
+fn slip(told: Story, miss: Miss, losing: Bead) -> Text {
   turn = told.turns[miss.turns_kept]
   chosen = sitting.words.title_of(turn.chosen)
   refused = sitting.words.title_of(turn.refused())
-  move = if miss.was_offered(told) {
-    "{name_of(turn.player)} chose “{chosen}” over “{refused}”"
+  deed = if losing.move.is_offer {
+    "offered “{chosen}” and “{refused}”, and held back “{sitting.words.title_of(miss.turning())}”"
   } else {
-    withheld = sitting.words.title_of(miss.turning())
-    "{name_of(turn.player.other())} offered “{chosen}” and “{refused}”, and held back “{withheld}”"
+    "chose “{chosen}” over “{refused}”"
   }
 
-  "{move}, which could have given you both what you hoped for."
+  "{name_of(losing.move.player)} {deed}, which could have given you both what you hoped for."
 }
 
 // What the player who made that move suspected, and how much they had to go on.
-fn misreading(beads: [Bead], losing_move: Int) -> Text {
-  bead = beads[losing_move]
-  (name, friend) = (name_of(bead.move.player), name_of(bead.move.player.other()))
-  hunch = match bead.hunch {
+fn misreading(beads: [Bead], losing: Bead) -> Text {
+  (name, friend) = (name_of(losing.move.player), name_of(losing.move.player.other()))
+  hunch = match losing.hunch {
     none => "{name} had no hunch."
-    some(_) if bead.is_right => "{name}’s hunch was right."
+    some(_) if losing.is_right => "{name}’s hunch was right."
     some(hope) => "{name}’s hunch was “{sitting.words.label(hope)}”, which was wrong."
   }
 
-  Evidence { shown, moves } = evidence_before(beads, losing_move)
+  Evidence { shown, moves } = evidence_before(beads, losing.number)
   "{hunch} {friend}’s hope had shown in {shown} of {moves} moves."
 }
 

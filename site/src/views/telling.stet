@@ -2,6 +2,7 @@
 // can't show a hope.
 import ../hopes { Question }
 import ../map
+import ../moves
 import ../sitting { name_of }
 import ../story { Story }
 import ../stray
@@ -14,14 +15,13 @@ const letters = ["A", "B", "C", "D"]
 
 pub view Telling(told: Story) {
   live marked = sitting.marked
-  live is_choosing = told.offer is not none
-  live needed = if @is_choosing { 1 } else { 2 }
+  live needed = if told.is_choosing() { 1 } else { 2 }
   live options = told.options()
 
   <div class="telling {told.holder.name}">
     <Cradle
       words={sitting.words}
-      path={if @is_choosing { told.path() + @marked } else { told.path() }}
+      path={if told.is_choosing() { told.path() + @marked } else { told.path() }}
     />
     <Latest told={told}/>
     <StoryMap told={told} lit={if @marked.is_empty() { @options } else { @marked }}>
@@ -29,7 +29,7 @@ pub view Telling(told: Story) {
         <Pin from={told.scene()} scene={scene} letter={letters[i]} is_marked={@marked.has(scene)}/>
       }
     </StoryMap>
-    <section class="move" key={(told.turns.size, @is_choosing)}>
+    <section class="move" key={(told.turns.size, told.is_choosing())}>
       <Prompt told={told}/>
       <div class="options">
         for i, scene in @options key scene {
@@ -48,7 +48,7 @@ pub view Telling(told: Story) {
           disabled={@marked.size < @needed}
           on.click={if stray.end_press(event) == :meant { sitting.make_move() }}
         >
-          if @is_choosing {
+          if told.is_choosing() {
             "Let it happen"
           } else {
             "Pass the string to {name_of(told.holder.other())}"
@@ -79,8 +79,7 @@ view Latest(told: Story) {
 
 view Prompt(told: Story) {
   chapter = sitting.words.chapters.get(told.turns.size) else return
-  is_choosing = told.offer is not none
-  turn = told.turns.size + (if is_choosing { 1 } else { 0 })
+  turn = moves.turn_of(told.move_count())
 
   <div class="prompt">
     <p class="eyebrow">
@@ -88,7 +87,7 @@ view Prompt(told: Story) {
     </p>
     <h2 tabindex="-1" autofocus>
       <span class="who">{name_of(told.holder)}</span>
-      if not is_choosing {
+      if not told.is_choosing() {
         ", pick two to offer {name_of(told.holder.other())}"
       } else if turn == map.turn_count {
         ", your turn to hold it. How does it end?"
