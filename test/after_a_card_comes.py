@@ -7,7 +7,8 @@ import itertools
 import random
 
 from support.chromium import open_tab
-from support.presses import finish_story, game, middle, spot_in_both, warn
+from support.game import deal, finish_story, hide, resume, saved_game, saves_by_stage
+from support.presses import middle, opening_button, scroll_card, spot_in_both
 
 # Every button on a card but the one that hides it, so one that's added later is tried too.
 CONTROLS = ".scroller button"
@@ -15,8 +16,8 @@ CONTROLS = ".scroller button"
 
 def tap_twice_to_show_a_hope(tab, width, height, pause):
     tab.resize(width, height)
-    tab.deal("leaves", "kept")
-    spot = middle(warn(tab, "Ada, draw your hope"))
+    deal(tab, "leaves", "kept")
+    spot = middle(opening_button(tab, "Ada, draw your hope"))
     tab.tap(*spot)
     another = tab.box(".another button")
     tab.wait(pause)
@@ -27,42 +28,40 @@ def tap_twice_to_show_a_hope(tab, width, height, pause):
     tab.wait(2 - pause)
     tab.tap(*middle(another))
     assert tab.texts(".hope-card .hope-tag") in [["Ines stays"], ["Ines returns"]]
-    tab.click(text="Hide my hope")
+    hide(tab)
 
 
 def tap_twice_to_show_a_guess(tab):
     tab.resize(844, 390)
     finish_story(tab, "stays", 3)
-    x, y = middle(warn(tab, "Ada has guessed"))
+    x, y = middle(opening_button(tab, "Ada has guessed"))
     for _ in range(2):
         tab.tap(x - 40, y)
         marked = tab.texts(".choices [aria-pressed=true]")
         assert marked == ["A romance"], f"a second tap changed the guess to {marked}"
         tab.wait(0.6)
-    tab.click(text="Hide my guess")
+    hide(tab)
 
 
 def draw_another_by_keys(tab):
     """A key isn't aimed at any place, wherever the pointer last was."""
     tab.resize(844, 390)
-    tab.deal("leaves", "kept")
-    tab.click_at(*middle(warn(tab, "Ada, draw your hope")))
+    deal(tab, "leaves", "kept")
+    tab.click_at(*middle(opening_button(tab, "Ada, draw your hope")))
     tab.wait(0.6)
     for key in ["Tab", "Enter"]:
         tab.press(key)
     assert tab.texts(".another") == ["You put back “Ines leaves”."], "Enter was ignored"
-    tab.click(text="Hide my hope")
+    hide(tab)
 
 
-def cards(tab):
+def private_cards(tab):
     """For each kind of private card, a saved game, and the button that asks for it."""
     for hope in ["leaves", "friendship"]:
-        tab.deal(hope, "kept")
-        yield tab.saved(), "Ada, draw your hope"
-        tab.begin_story(hope, "kept")
-        yield tab.saved(), "Ada’s hope"
-        finish_story(tab, hope, 3)
-        yield tab.saved(), "Ben, make your guess"
+        saves = saves_by_stage(tab, hope, 3)
+        yield saves.dealt, "Ada, draw your hope"
+        yield saves.begun, "Ada’s hope"
+        yield saves.ada_has_guessed, "Ben, make your guess"
 
 
 def is_on_control(tab, x, y):
@@ -71,37 +70,37 @@ def is_on_control(tab, x, y):
 
 def press_after_opening(tab, saved, card, rng):
     """Opens the card from some spot, and scrolls one of its buttons toward that. Gives what it tried."""
-    tab.resume(saved)
-    opener = warn(tab, card)
+    resume(tab, saved)
+    opener = opening_button(tab, card)
     spot, press = spot_in_both(opener, opener, rng), rng.choice([tab.tap, tab.click_at])
     press(*spot)
-    before, label = game(tab), rng.choice(tab.texts(CONTROLS))
+    before, label = saved_game(tab), rng.choice(tab.texts(CONTROLS))
     distance = middle(tab.box(CONTROLS, label))[1] - spot[1]
-    tab.evaluate(f"document.querySelector('.scroller').scrollBy(0, {distance})")
+    scroll_card(tab, distance)
     tried = None
     if is_on_control(tab, *spot):
         for pause in [0.6, 0.85]:
             tab.wait(pause)
             press(*spot)
-            assert game(tab) == before, f"a stray press changed a secret, after “{card}”"
+            assert saved_game(tab) == before, f"a stray press changed a secret, after “{card}”"
         tab.wait(0.55)
         press(*spot)
-        assert game(tab) != before, f"a later press was ignored, after “{card}”"
+        assert saved_game(tab) != before, f"a later press was ignored, after “{card}”"
         tried = card
-    tab.click(text="Hide my")
+    hide(tab)
     return tried
 
 
 def press_elsewhere(tab, saved, card):
-    tab.resume(saved)
-    opener = warn(tab, card)
+    resume(tab, saved)
+    opener = opening_button(tab, card)
     tab.tap(*middle(opener))
-    before, control = game(tab), tab.box(CONTROLS)
+    before, control = saved_game(tab), tab.box(CONTROLS)
     assert not spot_in_both(opener, control, random), f"after “{card}”, that isn't elsewhere"
     tab.wait(0.6)
     tab.tap(*middle(control))
-    assert game(tab) != before, f"a press elsewhere was ignored, after “{card}”"
-    tab.click(text="Hide my")
+    assert saved_game(tab) != before, f"a press elsewhere was ignored, after “{card}”"
+    hide(tab)
 
 
 with open_tab() as tab:
@@ -111,7 +110,7 @@ with open_tab() as tab:
     tap_twice_to_show_a_guess(tab)
     draw_another_by_keys(tab)
 
-    games, rng, tried = list(cards(tab)), random.Random(1), collections.Counter()
+    games, rng, tried = list(private_cards(tab)), random.Random(1), collections.Counter()
     windows = [(844, 390), (667, 375), (375, 553), (320, 568), (390, 844), (1366, 768)]
     for window, (saved, card), _ in itertools.product(windows, games, range(3)):
         tab.resize(*window)

@@ -7,8 +7,8 @@ import itertools
 import random
 
 from support.chromium import open_tab
-from support.presses import finish_story, game, middle, show, spot_in_both, warn
-from support.screens import guess, move
+from support.game import deal, finish_story, hide, look, resume, saved_game, saves_by_stage, show
+from support.presses import closing_button, middle, opening_button, spot_in_both
 
 WAYS_TO_GO = {
     "its button": lambda tab: tab.tap(*middle(tab.box("dialog .go"))),
@@ -24,7 +24,7 @@ WAYS_TO_GO = {
 def let_ben_guess(tab, width, height):
     tab.resize(width, height)
     finish_story(tab, "leaves", 0)
-    closing = show(tab, "Ben, make your guess")
+    closing = closing_button(tab, "Ben, make your guess")
     tab.click(".choices button", text="Ines leaves")
     return middle(closing)
 
@@ -59,21 +59,17 @@ def click_twice_to_hide(tab, width, height, pause):
 
 def ready_to_press(tab):
     """For each button that can't be undone, a saved game in which it's ready, and a card to open."""
-    tab.begin_story("leaves", "kept")
-    for card in [0, 1]:
-        tab.click(".event", nth=card)
-    yield "Pass the string", tab.saved(), "Ben’s hope"
-    list(move(tab, "the offer", []))
-    tab.click(".event")
-    yield "Let it happen", tab.saved(), "Ada’s hope"
-    finish_story(tab, "leaves", 0)
-    list(guess(tab, "Ben", 0))
-    yield "Turn over the hopes", tab.saved(), "Ben has guessed"
+    saves = saves_by_stage(tab)
+    return [
+        ("Pass the string", saves.offer_marked, "Ben’s hope"),
+        ("Let it happen", saves.choice_marked, "Ada’s hope"),
+        ("Turn over the hopes", saves.both_have_guessed, "Ben has guessed"),
+    ]
 
 
 def open_and_let_go(tab, saved, card, way):
-    tab.resume(saved)
-    closing = show(tab, card)
+    resume(tab, saved)
+    closing = closing_button(tab, card)
     tab.wait(2)
     WAYS_TO_GO[way](tab)
     assert tab.texts("dialog") == [], f"the card stayed after {way}"
@@ -96,24 +92,24 @@ def press_where_it_was(tab, ready, rng, tried):
             continue
 
         tried[button, way] += 1
-        before, press = game(tab), rng.choice([tab.tap, tab.click_at])
+        before, press = saved_game(tab), rng.choice([tab.tap, tab.click_at])
         for pause in [0.6, 0.85]:
             tab.wait(pause)
             press(*spot)
-            assert game(tab) == before, f"“{button}” took a stray press after {way}"
+            assert saved_game(tab) == before, f"“{button}” took a stray press after {way}"
         tab.wait(0.55)
         press(*spot)
-        assert game(tab) != before, f"“{button}” ignored a later press after {way}"
+        assert saved_game(tab) != before, f"“{button}” ignored a later press after {way}"
 
 
 def press_elsewhere(tab, ready):
     tab.resize(390, 844)
     for (button, saved, card), way in itertools.product(ready, WAYS_TO_GO):
         closing = open_and_let_go(tab, saved, card, way)
-        before, box = game(tab), scroll_toward(tab, button, middle(closing)[1])
+        before, box = saved_game(tab), scroll_toward(tab, button, middle(closing)[1])
         tab.wait(0.6)
         tab.click_at(closing.left - 3, middle(box)[1])
-        assert game(tab) != before, f"“{button}” ignored a press beside the place, after {way}"
+        assert saved_game(tab) != before, f"“{button}” ignored a press beside the place, after {way}"
 
 
 def press_awkwardly(tab, ready):
@@ -121,15 +117,15 @@ def press_awkwardly(tab, ready):
     button, saved, card = ready[0]
 
     # A finger presses the closing button from just outside it, and lands there again.
-    tab.resume(saved)
-    closing = show(tab, card)
-    spot, before = (closing.left - 3, middle(closing)[1]), game(tab)
+    resume(tab, saved)
+    closing = closing_button(tab, card)
+    spot, before = (closing.left - 3, middle(closing)[1]), saved_game(tab)
     tab.tap(*spot)
     assert tab.texts("dialog") == [], "the tap beside the closing button didn't hide the card"
     scroll_toward(tab, button, spot[1])
     tab.wait(0.6)
     tab.tap(*spot)
-    assert game(tab) == before, "a second tap beside the closing button made the move"
+    assert saved_game(tab) == before, "a second tap beside the closing button made the move"
 
     # A press begins in the second and a half, and ends after it.
     x, y = middle(closing)
@@ -137,20 +133,20 @@ def press_awkwardly(tab, ready):
         tab.wait(0.6)
         tab.call("Input.dispatchMouseEvent", type=kind, x=x, y=y, button="left", clickCount=1)
     tab.wait(0)
-    assert game(tab) == before, "a slow press made the move"
+    assert saved_game(tab) == before, "a slow press made the move"
 
     # A key isn't aimed at any place, wherever the pointer last was.
     open_and_let_go(tab, saved, card, "its button")
     tab.evaluate("document.querySelector('.move .go').focus()")
     tab.press("Enter")
-    assert game(tab) != before, "Enter was ignored"
+    assert saved_game(tab) != before, "Enter was ignored"
 
 
 def press_where_a_hunch_was(tab, ready):
     """If this were ignored, the friend could feel for where the hunch had been marked."""
     tab.resize(360, 640)
     button, saved, card = ready[0]
-    tab.resume(saved)
+    resume(tab, saved)
     show(tab, card)
     spot = middle(tab.box(".hunch button", "A farewell"))
     tab.click_at(*spot)
@@ -168,22 +164,21 @@ def press_the_next_warning(tab, ready, rng):
     _, saved, card = ready[0]
     closing = open_and_let_go(tab, saved, card, "Escape")
     tab.resize(844, 610)
-    spot = spot_in_both(closing, warn(tab, "Ada’s hope"), rng)
+    spot = spot_in_both(closing, opening_button(tab, "Ada’s hope"), rng)
     for wishes in [[], ["Ines leaves home for good."]]:
         tab.click_at(*spot)
         assert tab.texts(".wish") == wishes, f"the next card showed {tab.texts('.wish')}"
         tab.wait(1)
-    tab.click(text="Hide my hope")
+    hide(tab)
 
 
 def show_after_turning_back(tab):
     """The warning isn't a card, so it leaves no place to be wary of."""
     tab.resize(1366, 768)
-    tab.deal("leaves", "kept")
-    show(tab, "Ben, draw your hope")
-    tab.click(text="Hide my hope")
+    deal(tab, "leaves", "kept")
+    look(tab, "Ben, draw your hope")
     tab.wait(2)
-    spot = middle(warn(tab, "Ada, draw your hope"))
+    spot = middle(opening_button(tab, "Ada, draw your hope"))
     tab.click_at(*middle(tab.box("dialog button", "Not now")))
     assert tab.texts(".back, dialog") == ["Ada, draw your hope", "Ben has drawn"]
     tab.wait(0.5)
@@ -202,7 +197,7 @@ with open_tab() as tab:
         for pause in [0.6, 1]:
             click_twice_to_hide(tab, *window, pause)
 
-    ready, rng, tried = list(ready_to_press(tab)), random.Random(1), collections.Counter()
+    ready, rng, tried = ready_to_press(tab), random.Random(1), collections.Counter()
     for window in [(1366, 768), (390, 844), (667, 375), (342, 192)]:
         tab.resize(*window)
         press_where_it_was(tab, ready, rng, tried)

@@ -2,18 +2,17 @@
 """Back wakes an earlier visit's page, which mustn't undo the moves that were made since."""
 
 from support.chromium import open_tab
+from support.game import ask, begin_story, move, show, store
 
 with open_tab() as tab:
-    for left_open in [[], ["Ada’s hope"], ["Ada’s hope", "Show my hope"]]:
-        tab.begin_story("leaves", "kept")
-        for button in left_open:
-            tab.click(text=button)
+    for left_open, open_it in [("nothing", None), ("the warning", ask), ("a card", show)]:
+        begin_story(tab, "leaves", "kept")
+        if open_it:
+            open_it(tab, "Ada’s hope")
             tab.wait(1)
 
         tab.load("?second-visit")
-        for card in [0, 1]:
-            tab.click(".event", nth=card)
-        tab.click(text="Pass the string")
+        move(tab, [0, 1])
 
         for step in [tab.back, tab.load]:
             step()
@@ -24,9 +23,9 @@ with open_tab() as tab:
 
     # A save that was damaged meanwhile is reported, by a page that wakes as by one that loads.
     for come_back in [tab.back, tab.load]:
-        tab.begin_story("leaves", "kept")
+        begin_story(tab, "leaves", "kept")
         tab.load("?second-visit")
-        tab.evaluate("sessionStorage.setItem('sitting', 'cut short')")
+        store(tab, "cut short")
         come_back()
         assert tab.texts(".lost") == ["Your last story couldn't be opened."], come_back.__name__
         tab.load()

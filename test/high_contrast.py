@@ -3,6 +3,7 @@
 has to keep the background that its colors were chosen for."""
 
 from support.chromium import open_tab
+from support.game import begin_story
 
 BACKGROUNDS = """[...document.querySelectorAll("svg:has(text)")].map(drawing => {
   for (let element = drawing; element; element = element.parentElement) {
@@ -13,7 +14,7 @@ BACKGROUNDS = """[...document.querySelectorAll("svg:has(text)")].map(drawing => 
 })"""
 
 with open_tab() as tab:
-    tab.begin_story("leaves", "kept")
+    begin_story(tab, "leaves", "kept")
     expected = tab.evaluate(BACKGROUNDS)
     assert len(expected) == 2 and all(expected), f"the hands and the map are drawn on {expected}"
     tab.call("Emulation.setEmulatedMedia", features=[{"name": "forced-colors", "value": "active"}])

@@ -3,7 +3,8 @@
 otherwise, and not removed, so this asks the browser what's on top at their place."""
 
 from support.chromium import open_tab
-from support.screens import move
+from support.game import begin_story, deal, hide, move, show
+from support.presses import scroll_card
 
 SAYS_MORE = """{
   const words = document.querySelector(".more"), box = words.getBoundingClientRect()
@@ -19,43 +20,32 @@ IS_END_IN_VIEW = """document.querySelector(".granting, .guess .aside").getBoundi
   <= document.querySelector(".more").getBoundingClientRect().top + 1"""
 
 
-def scroll_by(tab, distance):
-    tab.evaluate(f"document.querySelector('.scroller').scrollBy(0, {distance})")
-
-
 def check(tab, card, has_more):
     found = [tab.evaluate(question) for question in [SAYS_MORE, IS_COVERED, IS_END_IN_VIEW]]
     assert found == [has_more, not has_more, not has_more], f"{card} gives {found}"
 
 
-def show(tab, button, card="hope"):
-    tab.click(text=button)
-    tab.wait(1)
-    tab.click(text=f"Show my {card}")
-
-
 with open_tab() as tab:
     tab.resize(320, 640)
-    tab.deal("shared", "love", "circus")
+    deal(tab, "shared", "love", "circus")
     show(tab, "Ada, draw your hope")
     check(tab, "a long wish on a small phone", True)
     tab.resize(1280, 800)
     check(tab, "a long wish in a wide window", False)
-    tab.click(text="Hide my hope")
+    hide(tab)
 
     tab.resize(390, 844)
-    tab.begin_story("leaves", "kept")
+    begin_story(tab, "leaves", "kept")
     show(tab, "Ada’s hope")
     tab.click(".hunch button", text="House shared")
     for distance, has_more in [(0, True), (40, True), (1000, False), (-40, True)]:
-        scroll_by(tab, distance)
+        scroll_card(tab, distance)
         check(tab, f"a hunch on a phone, scrolled by {distance}", has_more)
-    tab.click(text="Hide my hope")
+    hide(tab)
 
-    for turn in range(1, 7):
-        list(move(tab, f"offer {turn}", [0, 1]))
-        list(move(tab, f"choice {turn}", [0]))
-    show(tab, "Ada, make your guess", "guess")
+    for places in [[0, 1], [0]] * 6:
+        move(tab, places)
+    show(tab, "Ada, make your guess")
     check(tab, "a guess on a phone", False)
     tab.resize(568, 320)
     check(tab, "a guess that fills a small phone on its side", False)

@@ -6,7 +6,8 @@ card has to be the same in all the games where its player has the same hope and 
 their friend holds or suspects."""
 
 from support.chromium import open_tab
-from support.screens import first_difference, guess, move, open_dialogs
+from support.game import begin_story, guess, ignore, looking, move
+from support.screens import Comparison, Recording, first_difference, open_dialogs
 
 # Which of the six hopes a player presses before each move, if any. Pressing one again clears it.
 HABITS = {
@@ -35,43 +36,33 @@ FILL_STORAGE = """{
 }"""
 
 
-def consider(tab, name, choice):
-    tab.click(text=f"{name}’s hope")
-    tab.wait(1)
-    yield f"the warning before {name}'s card", None
-    tab.click(text="Show my hope")
-    if choice is not None:
-        tab.click(".hunch button", nth=choice)
-    yield f"{name}'s card", name
-    tab.click(text="Hide my hope")
-    yield f"the screen after {name}'s card", None
+def consider(tab, name, place, note=ignore):
+    with looking(tab, f"{name}’s hope", note):
+        if place is not None:
+            tab.click(".hunch button", nth=place)
 
 
-def play(tab, game):
+def play(tab, game, note):
     for number in range(12):
         for name, (_, habit) in game.items():
-            yield from consider(tab, name, HABITS[habit].get(number))
-        yield from move(tab, f"move {number}", [0] if number % 2 else [0, 2])
+            consider(tab, name, HABITS[habit].get(number), note)
+        move(tab, [0] if number % 2 else [0, 2], note)
         if number == 7:
             tab.load()
-            yield from open_dialogs(tab)
+            open_dialogs(tab, note)
 
-    yield from open_dialogs(tab)
+    open_dialogs(tab, note)
     for name in game:
-        yield from guess(tab, name, 0)
+        guess(tab, name, 0, note)
 
 
 with open_tab() as tab:
-    first_seen, right_hunches = {}, 0
+    comparison, right_hunches = Comparison(), 0
     for game in GAMES:
-        tab.begin_story(game["Ada"][0], game["Ben"][0])
-        for step, (screen, looking) in enumerate(play(tab, game)):
-            markup = tab.markup()
-            key = (step, game.get(looking))
-            earlier, expected = first_seen.setdefault(key, (game, markup))
-            assert markup == expected, (
-                f"{screen} tells {earlier} from {game}:{first_difference(expected, markup)}"
-            )
+        begin_story(tab, game["Ada"][0], game["Ben"][0])
+        recording = Recording(tab)
+        play(tab, game, recording.note)
+        comparison.add(recording, game)
 
         tab.click(text="Turn over the hopes")
         right_hunches += len(tab.texts(".string .right"))
@@ -80,18 +71,15 @@ with open_tab() as tab:
 
     # In storage that's filled to the last byte, a save that grew with a hunch would fail, and say so.
     screens = []
-    for choice in [None, 4]:
-        tab.begin_story("leaves", "kept")
+    for place in [None, 4]:
+        begin_story(tab, "leaves", "kept")
         tab.evaluate(FILL_STORAGE)
-        list(consider(tab, "Ben", choice))
-        list(move(tab, "the opening offer", [0, 2]))
+        consider(tab, "Ben", place)
+        move(tab, [0, 2])
         screens.append(tab.markup())
         tab.load()
-        tab.click(text="Ben’s hope")
-        tab.wait(1)
-        tab.click(text="Show my hope")
-        assert len(tab.texts(".hunch [aria-pressed=true]")) == (choice is not None)
-        tab.click(text="Hide my hope")
+        with looking(tab, "Ben’s hope"):
+            assert len(tab.texts(".hunch [aria-pressed=true]")) == (place is not None)
         tab.evaluate("sessionStorage.clear()")
 
     assert screens[0] == screens[1], f"full storage shows a hunch:{first_difference(*screens)}"

@@ -8,7 +8,8 @@ that hope, whatever their friend holds or has guessed."""
 import itertools
 
 from support.chromium import open_tab
-from support.screens import first_difference, guess, look, move, open_dialogs
+from support.game import NAMES, deal, guess, look, move
+from support.screens import Comparison, Recording, open_dialogs
 
 QUESTIONS = [
     ["leaves", "stays", "returns"],
@@ -32,43 +33,51 @@ def choices(name, hope):
     return [3 + place, (place + 1) % 3] if name == "Ada" else [place, 3 + (place - 1) % 3]
 
 
-def play(tab, hopes, is_played_out):
-    yield "the opening", None
-    yield from look(tab, "{}, draw your hope")
+def play(tab, hopes, is_played_out, note):
+    note("the opening")
+    for name in NAMES:
+        look(tab, f"{name}, draw your hope", note)
     if not is_played_out:
         return
 
     for turn in range(1, 7):
-        yield from move(tab, f"offer {turn}", [0, 2])
+        move(tab, [0, 2], note)
         # By now some deals have lost their agreement, and others haven't.
         if turn == 5:
-            yield from open_dialogs(tab)
-        yield from move(tab, f"choice {turn}", [turn % 2])
+            open_dialogs(tab, note)
+        move(tab, [turn % 2], note)
 
-    yield from open_dialogs(tab)
-    for attempt, name in itertools.product(range(2), ["Ada", "Ben"]):
-        yield from guess(tab, name, choices(name, hopes[name])[attempt])
+    open_dialogs(tab, note)
+    for attempt, name in itertools.product(range(2), NAMES):
+        guess(tab, name, choices(name, hopes[name])[attempt], note)
     tab.load()
-    yield "a reload after the guesses", None
-    yield from open_dialogs(tab)
+    note("a reload after the guesses")
+    open_dialogs(tab, note)
+
+
+class WishRecording(Recording):
+    """Also keeps the wish on each player's hope card, which mustn't change."""
+
+    def __init__(self, tab):
+        super().__init__(tab)
+        self.wishes = {}
+
+    def note(self, name, looking=None):
+        super().note(name, looking)
+        if looking and not self.tab.texts(".guess"):
+            [wish] = self.tab.texts(".wish")
+            assert self.wishes.setdefault(looking, wish) == wish, f"{name} changed to “{wish}”"
 
 
 with open_tab() as tab:
-    first_seen, cards_drawn, right_guesses = {}, set(), 0
+    comparison, cards_drawn, right_guesses = Comparison(), set(), 0
     for hopes, is_played_out in DEALS:
-        tab.deal(hopes["Ada"], hopes["Ben"])
-        wishes = {}
-        for step, (screen, looking) in enumerate(play(tab, hopes, is_played_out)):
-            markup = tab.markup()
-            earlier, expected = first_seen.setdefault((step, hopes.get(looking)), (hopes, markup))
-            assert markup == expected, (
-                f"{screen} tells {earlier} from {hopes}:{first_difference(expected, markup)}"
-            )
-            if looking and not tab.texts(".guess"):
-                [wish] = tab.texts(".wish")
-                assert wishes.setdefault(looking, wish) == wish, f"{screen} changed under {hopes}"
+        deal(tab, hopes["Ada"], hopes["Ben"])
+        recording = WishRecording(tab)
+        play(tab, hopes, is_played_out, recording.note)
+        comparison.add(recording, hopes)
 
-        cards = (wishes["Ada"], wishes["Ben"])
+        cards = (recording.wishes["Ada"], recording.wishes["Ben"])
         cards_drawn.add(cards)
         if is_played_out:
             tab.click(text="Turn over the hopes")

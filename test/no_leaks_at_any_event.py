@@ -5,7 +5,8 @@ is played under a deal that it wins, and under one in which it grants neither ho
 import itertools
 
 from support.chromium import open_tab
-from support.screens import first_difference, move
+from support.game import NAMES, begin_story, move
+from support.screens import Comparison, Recording
 
 # A route is the letter of the event that happens on each turn, among those that could be offered.
 ROUTES = [
@@ -21,28 +22,24 @@ ROUTES = [
 ]
 
 
-def screens(tab, route, events_seen):
-    for turn, letter in enumerate(route, 1):
-        card = "ABCD".index(letter)
-        yield from move(tab, f"offer {turn}", [0, max(card, 1)])
-        yield from move(tab, f"choice {turn}", [min(card, 1)])
+def play(tab, route, events_seen, note):
+    for letter in route:
+        place = "ABCD".index(letter)
+        move(tab, [0, max(place, 1)], note)
+        move(tab, [min(place, 1)], note)
         events_seen.update(tab.texts(".latest h2, .last-words h2"))
     tab.click(text="Story so far")
-    yield "the story so far", None
+    note("the story so far")
 
 
 with open_tab() as tab:
     events_seen = set()
     for book, (route, *deals) in itertools.product(["tern_point", "circus"], ROUTES):
-        first_seen = {}
+        comparison = Comparison(f"{book}'s {route}")
         for hopes in deals:
-            tab.begin_story(*hopes, book)
-            for step, (screen, _) in enumerate(screens(tab, route, events_seen)):
-                markup = tab.markup()
-                expected = first_seen.setdefault(step, markup)
-                assert markup == expected, (
-                    f"on {book}'s {route}, {screen} tells {deals} apart:"
-                    + first_difference(expected, markup)
-                )
+            begin_story(tab, *hopes, book)
+            recording = Recording(tab)
+            play(tab, route, events_seen, recording.note)
+            comparison.add(recording, dict(zip(NAMES, hopes)))
 
     assert len(events_seen) == 2 * 43, f"only {len(events_seen)} events were played"

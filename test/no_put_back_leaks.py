@@ -6,60 +6,54 @@ It has to be the same right through the reveal, but for the card of a player who
 before the story begins."""
 
 import itertools
-import json
 
 from support.chromium import open_tab
-from support.screens import first_difference, guess, move, open_dialogs
+from support.game import NAMES, deal, guess, looking, move, saved_game
+from support.screens import Recording, first_difference, open_dialogs
 
 DEALS = [("leaves", "kept"), ("friendship", "returns")]
 PUTTING_BACK = [["Ada"], ["Ben"], ["Ada", "Ben"]]
 
 
-def draw(tab, name, draws_another):
-    tab.click(".back", text=name)
-    tab.wait(1)
-    yield f"the warning before {name}'s first card", None
-    tab.click(text="Show my hope")
-    if draws_another:
-        tab.click(text="Draw another")
-    yield f"{name}'s card before the story", name
-    tab.click(text="Hide my hope")
-    yield f"the screen after {name}'s first card", None
+def draw(tab, putting_back, note):
+    for name in NAMES:
+        with looking(tab, f"{name}, draw your hope", note):
+            if name in putting_back:
+                tab.click(text="Draw another")
 
 
-def play_out(tab):
-    yield from open_dialogs(tab)
-    for number in range(12):
-        yield from move(tab, f"move {number}", [0] if number % 2 else [0, 2])
-    yield from open_dialogs(tab)
-    for name in ["Ada", "Ben"]:
-        yield from guess(tab, name, 0)
+def play_out(tab, note):
+    open_dialogs(tab, note)
+    for places in [[0, 2], [0]] * 6:
+        move(tab, places, note)
+    open_dialogs(tab, note)
+    for name in NAMES:
+        guess(tab, name, 0, note)
     tab.click(text="Turn over the hopes")
-    yield "the reveal", None
+    note("the reveal")
 
 
 def screens(tab, hopes, putting_back):
-    """Each screen's name and markup, and whether it may say that a hope was put back."""
-    tab.deal(*hopes)
-    for name in ["Ada", "Ben"]:
-        for screen, looking in draw(tab, name, name in putting_back):
-            yield screen, tab.markup(), looking in putting_back
-    for screen, _ in play_out(tab):
-        yield screen, tab.markup(), False
+    """Each screen, and whether it may say that a hope was put back."""
+    deal(tab, *hopes)
+    drawing, story = Recording(tab), Recording(tab)
+    draw(tab, putting_back, drawing.note)
+    play_out(tab, story.note)
+    early = [(screen, screen.looking in putting_back) for screen in drawing.screens]
+    return early + [(screen, False) for screen in story.screens]
 
 
 with open_tab() as tab:
     for dealt, putting_back in itertools.product(DEALS, PUTTING_BACK):
-        seen = list(screens(tab, dealt, putting_back))
-        saved = json.loads(tab.evaluate("sessionStorage.getItem('sitting')"))["playing"]["hopes"]
+        seen = screens(tab, dealt, putting_back)
+        saved = saved_game(tab)["hopes"]
         held = (saved["first"], saved["second"])
-        changed = [name for name, one, other in zip(["Ada", "Ben"], dealt, held) if one != other]
+        changed = [name for name, one, other in zip(NAMES, dealt, held) if one != other]
         assert changed == putting_back, f"{putting_back} turned {dealt} into {held}"
 
-        for (screen, markup, may_say), (_, expected, _) in zip(
-            seen, screens(tab, held, []), strict=True
-        ):
-            assert ("You put back" in markup) == may_say, f"{screen}, after {putting_back} drew again"
-            assert may_say or markup == expected, (
-                f"{screen} shows that {putting_back} drew again:{first_difference(expected, markup)}"
+        for (screen, may_say), (twin, _) in zip(seen, screens(tab, held, []), strict=True):
+            where = f"{screen.name}, after {putting_back} drew again"
+            assert ("You put back" in screen.markup) == may_say, where
+            assert may_say or screen.markup == twin.markup, (
+                f"{where}, shows that they did:{first_difference(twin.markup, screen.markup)}"
             )

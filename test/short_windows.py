@@ -4,7 +4,8 @@
 import json
 
 from support.chromium import open_tab
-from support.presses import finish_story, middle, show
+from support.game import deal, finish_story, hide, resume, saves_by_stage
+from support.presses import closing_button, middle, scroll_card
 
 HOPES = ["leaves", "stays", "returns", "kept", "sold", "shared", "love", "friendship", "farewell"]
 
@@ -24,7 +25,7 @@ def is_within(box, top, bottom):
 
 
 def open_card(tab, button, height):
-    closing = show(tab, button)
+    closing = closing_button(tab, button)
     top, bottom = room(tab, height)
     where = f"after “{button}”, in a window {height} high"
     assert bottom - top >= height / 2, f"{bottom - top:.0f} pixels show the card {where}"
@@ -37,7 +38,7 @@ def open_card(tab, button, height):
 def scroll_to(tab, height, selector, text=""):
     top, bottom = room(tab, height)
     distance = middle(tab.box(selector, text))[1] - (top + bottom) / 2
-    tab.evaluate(f"document.querySelector('.scroller').scrollBy(0, {distance})")
+    scroll_card(tab, distance)
     box = tab.box(selector, text)
     assert is_within(box, top, bottom), f"{selector} {text} can't be scrolled to"
     return box
@@ -45,12 +46,12 @@ def scroll_to(tab, height, selector, text=""):
 
 def use_the_cards(tab, width, height):
     tab.resize(width, height)
-    tab.deal("leaves", "kept")
+    deal(tab, "leaves", "kept")
     open_card(tab, "Ada, draw your hope", height)
     assert tab.texts(".wish") == ["Ines leaves home for good."]
     for part in [".another", ".secret .aside", ".granting li", ".granting li:last-child"]:
         scroll_to(tab, height, part)
-    tab.click(text="Hide my hope")
+    hide(tab)
 
     finish_story(tab, "leaves", 5)
     open_card(tab, "Ada has guessed", height)
@@ -60,36 +61,29 @@ def use_the_cards(tab, width, height):
         tab.click_at(*middle(scroll_to(tab, height, ".choices button", label)))
         assert tab.texts(".choices [aria-pressed=true]") == [label]
         tab.wait(1)
-    tab.click(text="Hide my guess")
-
-
-def stages(tab):
-    """A saved game for each kind of card, and the button that asks for it."""
-    tab.deal("leaves", "kept")
-    show(tab, "Ada, draw your hope")
-    tab.click(text="Hide my hope")
-    yield json.loads(tab.saved()), "Ada has drawn"
-    tab.begin_story("leaves", "kept")
-    yield json.loads(tab.saved()), "Ada’s hope"
-    finish_story(tab, "leaves", 0)
-    yield json.loads(tab.saved()), "Ada has guessed"
+    hide(tab)
 
 
 def open_every_card(tab):
     """Each has room and shows its wish, and no secret moves the button that hides it."""
-    places = {}
-    for saved, button in list(stages(tab)):
+    places, saves = {}, saves_by_stage(tab)
+    for text, button in [
+        (saves.ada_has_drawn, "Ada has drawn"),
+        (saves.begun, "Ada’s hope"),
+        (saves.ada_has_guessed, "Ada has guessed"),
+    ]:
+        saved = json.loads(text)
         for book in ["tern_point", "circus"]:
             for i, hope in enumerate(HOPES):
                 hunch = HOPES[(i + 4) % 9] if i % 2 and "draw" not in button else None
                 hopes = {"first": hope, "second": HOPES[(i + 3) % 9]}
                 playing = {**saved["playing"], "hopes": hopes, "hunches": {"first": hunch}}
-                tab.resume(json.dumps({**saved, "book": book, "playing": playing}))
+                resume(tab, json.dumps({**saved, "book": book, "playing": playing}))
                 for window in WINDOWS:
                     tab.resize(*window)
                     closing = open_card(tab, button, window[1])
                     assert places.setdefault((button, window), closing) == closing, f"{hope} moved it"
-                    tab.click(text="Hide my")
+                    hide(tab)
 
 
 with open_tab() as tab:

@@ -4,6 +4,8 @@
 import random
 
 from support.chromium import open_tab
+from support.game import begin_story
+from support.presses import middle
 
 
 def marked(tab):
@@ -28,7 +30,7 @@ def at_the_foot(tab, title, height):
 
 def choose_at_the_foot(tab, width, height):
     tab.resize(width, height)
-    tab.begin_story("leaves", "kept")
+    begin_story(tab, "leaves", "kept")
     for title in ["A room to let", "A third letter", "Pass the string"]:
         tab.click(text=title)
     spot = at_the_foot(tab, "A room to let", height)
@@ -43,14 +45,13 @@ def choose_at_the_foot(tab, width, height):
 
     tab.tap(*spot)
     tab.wait(1)
-    button = tab.box(".move .go")
-    tab.tap(button.x + button.width / 2, button.y + button.height / 2)
+    tab.tap(*middle(tab.box(".move .go")))
     assert tab.texts(".latest h2") == ["A room to let"]
 
 
 def offer_at_the_foot(tab, width, height):
     tab.resize(width, height)
-    tab.begin_story("leaves", "kept")
+    begin_story(tab, "leaves", "kept")
     tab.click(text="A man with a tape measure")
     spot = at_the_foot(tab, "An open return", height)
     tab.tap(*spot)
@@ -64,7 +65,7 @@ def offer_at_the_foot(tab, width, height):
 def tap_twice_all_over(tab, width, height, rng):
     """Whatever the scroll and the spot, a tap that completes a move's marks is undone by another."""
     tab.resize(width, height)
-    tab.begin_story("leaves", "kept")
+    begin_story(tab, "leaves", "kept")
     tab.click(".event")
     for move in ["an offer", "a choice"]:
         before, completed = tab.texts(".prompt h2") + marked(tab), 0

@@ -1,6 +1,9 @@
-"""Opens the built site in Chromium, for what Stet's page tests can't do: read the whole markup, send
-an event to the window, and go back to a page that the browser has kept. It speaks the DevTools
-protocol over a pipe, and needs no packages."""
+"""Serves the built site, and drives a tab of it in Chromium. It knows nothing of the game.
+
+A Tab can do what Stet's page tests can't: read the whole markup, press a place in the window
+whatever is there, send an event to the window, and go back to a page that the browser has kept. It
+also measures, resizes and presses keys, and its clock moves only when it's told to. It speaks the
+DevTools protocol over a pipe, and needs no packages."""
 
 import contextlib
 import functools
@@ -19,6 +22,8 @@ SETTLE = """new Promise(done => {
   channel.port1.onmessage = () => done()
   channel.port2.postMessage(0)
 })"""
+
+FINISH_ANIMATIONS = "for (const animation of document.getAnimations()) animation.finish()"
 
 # The page's clock only moves when the test calls `pass_time`.
 FAKE_CLOCK = """{
@@ -89,34 +94,6 @@ class Tab:
             self.evaluate(SETTLE)
         self.evaluate(SETTLE)
 
-    def deal(self, adas, bens, book="tern_point"):
-        """Starts a game between Ada and Ben, whose hopes are fixed by way of a saved game."""
-        saved = {
-            "names": {"first": "Ada", "second": "Ben"},
-            "book": book,
-            "playing": {
-                "hopes": {"first": adas, "second": bens},
-                "has_drawn": {"first": False, "second": False},
-                "turns": [],
-            },
-        }
-        self.evaluate(f"sessionStorage.setItem('sitting', JSON.stringify({json.dumps(saved)}))")
-        self.load()
-
-    def saved(self):
-        return self.evaluate("sessionStorage.getItem('sitting')")
-
-    def resume(self, saved):
-        self.evaluate(f"sessionStorage.clear(); sessionStorage.setItem('sitting', {json.dumps(saved)})")
-        self.load()
-
-    def begin_story(self, adas, bens, book="tern_point"):
-        self.deal(adas, bens, book)
-        for name in ["Ada", "Ben"]:
-            for button in [f"{name}, draw your hope", "Show my hope", "Hide my hope"]:
-                self.click(text=button)
-                self.wait(1)
-
     def click(self, selector="button", text="", nth=0):
         self.evaluate(f"""{{
           const found = [...document.querySelectorAll({json.dumps(selector)})]
@@ -132,10 +109,13 @@ class Tab:
             width=width, height=height, deviceScaleFactor=1, mobile=False,
         )
 
+    def finish_animations(self):
+        self.evaluate(FINISH_ANIMATIONS)
+
     def box(self, selector, text=""):
         """Where the first match is in the window, once it has stopped moving."""
         return types.SimpleNamespace(**self.evaluate(f"""{{
-          for (const animation of document.getAnimations()) animation.finish()
+          {FINISH_ANIMATIONS}
           const found = [...document.querySelectorAll({json.dumps(selector)})]
             .find(element => element.textContent.includes({json.dumps(text)}))
           found.getBoundingClientRect().toJSON()

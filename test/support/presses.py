@@ -1,15 +1,6 @@
-"""Steps for the scripts that press places in the window, whatever is there."""
+"""Finds places in the window, for the scripts that press them whatever is there."""
 
-import json
-
-from support.screens import guess, move
-
-# The places among the options of each offer and choice in a story that ends in "Rice on the jetty".
-WEDDING = [[3, 1], [1], [3, 1], [1], [0, 3], [0], [0, 1], [0], [0, 1], [0], [0, 1], [0]]
-
-
-def game(tab):
-    return json.loads(tab.saved())["playing"]
+from support.game import ask, show
 
 
 def middle(box):
@@ -24,25 +15,17 @@ def spot_in_both(one, other, rng):
         return rng.uniform(left, right), rng.uniform(top, bottom)
 
 
-def finish_story(tab, adas, adas_guess):
-    """Plays to the wedding, where Ada guesses the hope at this place on her card."""
-    tab.begin_story(adas, "kept")
-    for cards in WEDDING:
-        list(move(tab, "a move", cards))
-    assert tab.texts(".last-words h2") == ["Rice on the jetty"]
-    list(guess(tab, "Ada", adas_guess))
-    tab.wait(2)
-
-
-def warn(tab, button):
+def opening_button(tab, button):
     """Asks for a private card, and gives the place of the button that shows it."""
-    tab.click(text=button)
-    tab.wait(1)
+    ask(tab, button)
     return tab.box("dialog .go")
 
 
-def show(tab, button):
-    """Opens a private card, and gives the place of the button that hides it."""
-    warn(tab, button)
-    tab.click(text="Show my")
+def closing_button(tab, button):
+    """Shows a private card, and gives the place of the button that hides it."""
+    show(tab, button)
     return tab.box("dialog .go")
+
+
+def scroll_card(tab, distance):
+    tab.evaluate(f"document.querySelector('.scroller').scrollBy(0, {distance})")

@@ -1,49 +1,54 @@
-"""Steps through a game, for the scripts that compare its screens under different deals."""
+"""Records the markup of each screen that a game's steps pass, and compares one game's with
+another's, for the scripts that look for leaks."""
 
+import collections
 import os
 
+from support.game import NAMES, look
 
-# Each of these steps yields a name for the screen, and whose card is showing, if anyone's is.
-def look(tab, button):
-    for name in ["Ada", "Ben"]:
-        tab.click(text=button.format(name))
-        tab.wait(1)
-        yield f"the warning before {name}'s card", None
-        tab.click(text=f"I’m {name}. Show my hope")
-        yield f"{name}'s card", name
-        tab.click(text="Hide my hope")
-        yield f"the screen after {name}'s card", None
+# `looking` is the player whose private card is showing, if anyone's is.
+Screen = collections.namedtuple("Screen", "name looking markup")
 
 
-def guess(tab, name, choice):
-    tab.click(".guessers button", text=name)
-    tab.wait(1)
-    yield f"the warning before {name}'s guess", None
-    tab.click(text=f"I’m {name}. Show my guess")
-    yield f"{name}'s guessing card", name
-    tab.click(".choices button", nth=choice)
-    yield f"{name}'s guess", name
-    tab.click(text="Hide my guess")
-    yield f"the screen after {name}'s guess", None
+class Recording:
+    """Give its `note` to the steps of game.py."""
+
+    def __init__(self, tab):
+        self.tab, self.screens = tab, []
+
+    def note(self, name, looking=None):
+        self.screens.append(Screen(f"{name} (step {len(self.screens)})", looking, self.tab.markup()))
 
 
-def open_dialogs(tab):
+class Comparison:
+    """Expects each step to look the same in every game, but that a private card may go by its own
+    player's secrets."""
+
+    def __init__(self, subject="these games"):
+        self.subject, self.first_seen = subject, {}
+
+    def add(self, recording, secrets):
+        """`secrets` has, for each player, all that sets this game apart from the others."""
+        for step, screen in enumerate(recording.screens):
+            key = (step, secrets.get(screen.looking))
+            earlier, expected = self.first_seen.setdefault(key, (secrets, screen.markup))
+            assert screen.markup == expected, (
+                f"in {self.subject}, {screen.name} tells {earlier} from {secrets}:"
+                + first_difference(expected, screen.markup)
+            )
+
+
+def open_dialogs(tab, note):
+    """Opens everything that the top bar has."""
     for panel in ["Story so far", "How to play"]:
         tab.click(text=panel)
-        yield panel, None
+        note(panel)
         tab.click("[aria-label=Close]")
     tab.click(text="New story")
-    yield "New story", None
+    note("New story")
     tab.click(text="Keep playing")
-    yield from look(tab, "{}’s hope")
-
-
-def move(tab, name, cards):
-    for card in cards:
-        tab.click(".event", nth=card)
-        yield f"a card marked for {name}", None
-    tab.click(".move .go")
-    yield f"the screen after {name}", None
+    for name in NAMES:
+        look(tab, f"{name}’s hope", note)
 
 
 def first_difference(one, other):
