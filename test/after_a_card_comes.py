@@ -68,6 +68,11 @@ def is_on_control(tab, x, y):
     return tab.evaluate(f"!!document.elementFromPoint({x}, {y}).closest('{CONTROLS}')")
 
 
+def is_well_on_control(tab, x, y):
+    """A button shrinks a little as it's pressed, so a click on its very edge can end off it."""
+    return all(is_on_control(tab, x + across, y + down) for across in [-2, 2] for down in [-2, 2])
+
+
 def press_after_opening(tab, saved, card, rng):
     """Opens the card from some spot, and scrolls one of its buttons toward that. Gives what it tried."""
     resume(tab, saved)
@@ -83,6 +88,7 @@ def press_after_opening(tab, saved, card, rng):
             tab.wait(pause)
             press(*spot)
             assert saved_game(tab) == before, f"a stray press changed a secret, after “{card}”"
+    if is_well_on_control(tab, *spot):
         tab.wait(0.55)
         press(*spot)
         assert saved_game(tab) != before, f"a later press was ignored, after “{card}”"
