@@ -193,15 +193,19 @@ test "a reload after every move changes nothing, and each player ends with the h
 }
 
 test "a saved game whose hopes can't both come true isn't loaded" with test_tabs {
-  expect not begin_with_hopes("leaves", "kept").is_visible("Deal the hopes")
-  expect begin_with_hopes("leaves", each("stays", "nonsense")).is_visible("Deal the hopes")
+  tab = open_tab("/")
+  saved = steps.saved_at(:opening, hopes: Both { first: :leaves, second: :kept })
+  steps.resume(tab, saved)
+  expect not tab.is_visible("Deal the hopes")
+  steps.resume(tab, saved.replace("kept", each("stays", "nonsense")))
+  expect tab.is_visible("Deal the hopes")
 }
 
 test "until the hopes are turned over, the shared screen reads the same whatever was dealt"
     with test_tabs {
   set_time_limit(120s)
-  one = begin_with_hopes("leaves", "kept")
-  other = begin_with_hopes("farewell", "returns")
+  one = begin_with_hopes(:leaves, :kept)
+  other = begin_with_hopes(:farewell, :returns)
   for (chosen, refused) in steps.wedding_story {
     for tab in [one, other] { offer(tab, chosen, refused) }
     expect one.screen() == other.screen()
@@ -220,7 +224,7 @@ test "until the hopes are turned over, the shared screen reads the same whatever
 
 test "the ending reveals each hope, whether it came true, and what the other guessed"
     with test_tabs {
-  tab = finish_with_hopes("sold", "love")
+  tab = finish_with_hopes(:sold, :love)
   guess(tab, "Ada", "A romance")
   guess(tab, "Ben", "Ines stays")
   steps.turn_over(tab)
@@ -235,11 +239,11 @@ test "the ending reveals each hope, whether it came true, and what the other gue
 test "the verdict says whose hopes came true, when both guesses are right" with test_tabs {
   set_time_limit(120s)
   ((adas, bens_guess), (bens, adas_guess), verdict) = each(
-    (("leaves", "Ines leaves"), ("kept", "House kept"), "You held it together"),
-    (("leaves", "Ines leaves"), ("love", "A romance"), "You held it together"),
-    (("leaves", "Ines leaves"), ("sold", "House sold"), "Only Ada’s hope came true"),
-    (("stays", "Ines stays"), ("kept", "House kept"), "Only Ben’s hope came true"),
-    (("stays", "Ines stays"), ("sold", "House sold"), "It slipped through all your fingers"),
+    ((Hope.leaves, "Ines leaves"), (Hope.kept, "House kept"), "You held it together"),
+    ((Hope.leaves, "Ines leaves"), (Hope.love, "A romance"), "You held it together"),
+    ((Hope.leaves, "Ines leaves"), (Hope.sold, "House sold"), "Only Ada’s hope came true"),
+    ((Hope.stays, "Ines stays"), (Hope.kept, "House kept"), "Only Ben’s hope came true"),
+    ((Hope.stays, "Ines stays"), (Hope.sold, "House sold"), "It slipped through all your fingers"),
   )
   tab = finish_with_hopes(adas, bens)
   guess(tab, "Ada", adas_guess)
@@ -249,7 +253,7 @@ test "the verdict says whose hopes came true, when both guesses are right" with 
 }
 
 test "right guesses don't win a story that missed the agreement" with test_tabs {
-  tab = finish_with_hopes("leaves", "sold")
+  tab = finish_with_hopes(:leaves, :sold)
   guess(tab, "Ada", "House sold")
   guess(tab, "Ben", "Ines leaves")
   steps.turn_over(tab)
@@ -264,7 +268,7 @@ test "a wrong guess doesn't hold it together, though no agreement was missed" wi
   set_time_limit(120s)
   (adas_guess, bens_guess) =
     each(("A romance", "A romance"), ("A romance", "Ines leaves"), ("House kept", "A romance"))
-  tab = finish_with_hopes("leaves", "kept")
+  tab = finish_with_hopes(:leaves, :kept)
   guess(tab, "Ada", adas_guess)
   guess(tab, "Ben", bens_guess)
   steps.turn_over(tab)
@@ -278,31 +282,31 @@ test "the review names the last open turn, the move that lost it, and the way no
     with test_tabs {
   set_time_limit(120s)
   (adas, bens, turn, move, nearly) = each(
-    ("leaves", "sold", 6, "Ben chose “Rice on the jetty” over “Four winds”", "Four winds"),
+    (Hope.leaves, Hope.sold, 6, "Ben chose “Rice on the jetty” over “Four winds”", "Four winds"),
     (
-      "stays",
-      "kept",
+      Hope.stays,
+      Hope.kept,
       5,
       "Ada chose “Asked again” over “The timetable”",
       "The timetable, The new pilot",
     ),
     (
-      "stays",
-      "love",
+      Hope.stays,
+      Hope.love,
       5,
       "Ada offered “Rice on the jetty” and “Four winds”, and held back “The long table”",
       "The long table",
     ),
     (
-      "stays",
-      "sold",
+      Hope.stays,
+      Hope.sold,
       4,
       "Ben offered “Asked again” and “The timetable”, and held back “Over the embers”",
       "Over the embers, The boatyard",
     ),
     (
-      "returns",
-      "shared",
+      Hope.returns,
+      Hope.shared,
       3,
       "Ada chose “Father’s fiddle” over “A cottage for two”",
       "A cottage for two, The blue dress, A stone from the step, The open door",
@@ -318,7 +322,7 @@ test "the review names the last open turn, the move that lost it, and the way no
 }
 
 test "the review's map draws the missed step, and circles the agreement" with test_tabs {
-  tab = finish_with_hopes("leaves", "sold")
+  tab = finish_with_hopes(:leaves, :sold)
   guess_and_turn_over(tab)
 
   // The fork is straight up at 175, and the agreement is a ninth of a turn on, at 208.
@@ -330,7 +334,7 @@ test "the review's map draws the missed step, and circles the agreement" with te
 }
 
 test "a story that grants both hopes has missed nothing" with test_tabs {
-  tab = finish_with_hopes("leaves", "kept")
+  tab = finish_with_hopes(:leaves, :kept)
   guess_and_turn_over(tab)
   expect tab.is_visible("Both hopes stayed in reach right up to turn 6")
   expect tab.has_text(css(".cause"), "no agreement was missed")
@@ -395,7 +399,7 @@ test "dropping a story asks first, and keeps the names" with test_tabs {
 }
 
 test "dealing again starts afresh, with the seats swapped" with test_tabs {
-  tab = finish_with_hopes("leaves", "kept")
+  tab = finish_with_hopes(:leaves, :kept)
   guess_and_turn_over(tab)
   tab.click("Swap seats and deal again")
   expect tab.count(css(".wish")) == 0
@@ -441,7 +445,7 @@ test "a new game can deal “Ines leaves” with “A romance”" with test_tabs
 
 test "no run of clicks and reloads breaks the page" with test_tabs {
   set_time_limit(120s)
-  tab = if each(true, false) { begin_story() } else { finish_with_hopes("stays", "sold") }
+  tab = if each(true, false) { begin_story() } else { finish_with_hopes(:stays, :sold) }
   tab.run_random_steps(80)
 }
 
@@ -458,7 +462,7 @@ test "the tale that's picked is the one that's told, even after a reload" with t
 
 test "every screen fits a small phone, and each new prompt is scrolled into view" with test_tabs {
   set_time_limit(120s)
-  tab = begin_with_hopes("stays", "sold")
+  tab = begin_with_hopes(:stays, :sold)
   tab.resize(360, 640)
   for (chosen, refused) in steps.wedding_story {
     expect not tab.overflows_horizontally(css("html"))
@@ -482,7 +486,7 @@ test "each hand has its character's name, in the corner where their string ends"
 }
 
 test "a hope's card lists the three endings that grant it" with test_tabs {
-  tab = begin_with_hopes("leaves", "kept")
+  tab = begin_with_hopes(:leaves, :kept)
   tab.click("Ben’s hope")
   show_hope(tab, "Ben")
   expect tab.texts(css(".wish")) == ["The house stays in the family."]
@@ -492,7 +496,7 @@ test "a hope's card lists the three endings that grant it" with test_tabs {
 
 test "the last screen tells the real ending and the missed one, each with its own beads"
     with test_tabs {
-  tab = finish_with_hopes("returns", "shared")
+  tab = finish_with_hopes(:returns, :shared)
   guess_and_turn_over(tab)
   expect tab.has_text(css(".nearly .prose"), "They have kept her a peg.")
   expect tab.has_text(css(".journal section:last-child .prose"), "The roof has not leaked since.")
@@ -503,7 +507,7 @@ test "the last screen tells the real ending and the missed one, each with its ow
 
 test "the review says what the key bead means, even if the story never leaned that way"
     with test_tabs {
-  tab = begin_with_hopes("returns", "love")
+  tab = begin_with_hopes(:returns, :love)
   play(tab, "A third letter", "A room to let")
   play(tab, "Counting buckets", "One candle")
   play(tab, "The door off its hinges", "A cottage for two")

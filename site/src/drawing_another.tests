@@ -1,12 +1,13 @@
 // Putting a hope back, and drawing another. Ada is dealt "Ines leaves", and Ben "House kept".
 import test_tabs { BrowserTab, css, open_tab, wait }
+import ./hopes { Hope }
 import ./steps { draw, open_hope, resume, show_hope }
 
 with test_tabs
 
 const put_back_line = "You put back “Ines leaves”."
 
-fn dealt_tab() -> BrowserTab { steps.begin_with_hopes("leaves", "kept", has_drawn: false) }
+fn dealt_tab() -> BrowserTab { steps.begin_with_hopes(:leaves, :kept, at: :dealt) }
 
 // Opens this player's card, whether or not they've drawn.
 fn open_card(tab: BrowserTab, name: Str) {
@@ -105,7 +106,7 @@ test "the story goes just as if the new hope had been dealt, and a rematch bring
 
   second = steps.saved_game(tab).hopes.second
   expect second is :sold | :shared
-  twin = steps.begin_with_hopes("leaves", second.name)
+  twin = steps.begin_with_hopes(:leaves, second)
   for name in ["Ada", "Ben"] {
     for either in [tab, twin] { open_hope(either, name) }
     for either in [tab, twin] { either.click("A romance") }
@@ -165,7 +166,7 @@ test "a card is put away as ever after drawing another, which buys no time" {
 test "a double click into the card doesn't draw another" {
   set_time_limit(120s)
   (width, height) = each((320, 640), (390, 844), (1280, 800))
-  tab = steps.begin_with_hopes(each("leaves", "returns"), "kept", has_drawn: false)
+  tab = steps.begin_with_hopes(each(Hope.leaves, Hope.returns), :kept, at: :dealt)
   tab.resize(width, height)
   tab.click("Ada, draw your hope")
   wait(1s)

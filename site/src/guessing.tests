@@ -1,16 +1,11 @@
 // The private card on which each player guesses the other's hope.
-import test_tabs { BrowserTab, css, open_tab, wait }
-import ./players { Both }
-import ./steps { guess, open_guess, resume, saved_at }
+import test_tabs { BrowserTab, css, wait }
+import ./steps { begin_with_hopes, guess, open_guess }
 
 with test_tabs
 
 // The wedding has been played. Ada hopes that Ines leaves, and Ben that the house is kept.
-fn after_the_wedding() -> BrowserTab {
-  tab = open_tab("/")
-  resume(tab, saved_at(:guessing, hopes: Both { first: :leaves, second: :kept }))
-  tab
-}
+fn after_the_wedding() -> BrowserTab { begin_with_hopes(:leaves, :kept, at: :guessing) }
 
 test "each player's card offers the six hopes that answer the other two questions" {
   tab = after_the_wedding()

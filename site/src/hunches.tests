@@ -1,5 +1,6 @@
 // The hunches that a hope card offers.
 import test_tabs { BrowserTab, css, open_tab, wait }
+import ./hopes { Hope }
 import ./players { Both }
 import ./steps { begin_with_hopes, offer, open_hope, play, press_hunch, resume, saved_at }
 
@@ -35,7 +36,7 @@ test "a card offers no hunches until both have drawn, or after the ending" {
 }
 
 test "a hunch names its ending, shows nowhere else, and is still marked after a reload" {
-  (tab, twin) = (begin_with_hopes("leaves", "kept"), begin_with_hopes("leaves", "kept"))
+  (tab, twin) = (begin_with_hopes(:leaves, :kept), begin_with_hopes(:leaves, :kept))
   open_hope(tab, "Ada")
   expect tab.texts(css(".hunch button"))
     == ["House kept", "House sold", "House shared", "A romance", "A friendship", "A farewell"]
@@ -58,8 +59,8 @@ test "a hunch names its ending, shows nowhere else, and is still marked after a 
 test "the card says which events keep a hunch's ending open, whether or not the hunch is right" {
   set_time_limit(120s)
   var bens_cards = List<Text>()
-  for adas in ["leaves", "returns"] {
-    tab = begin_with_hopes(adas, "kept")
+  for adas in [Hope.leaves, Hope.returns] {
+    tab = begin_with_hopes(adas, :kept)
     press_hunch(tab, "Ada", "House shared")
     for (chosen, refused) in steps.wedding_story[..3] { play(tab, chosen, refused) }
     offer(tab, "A note in the lid", "Two fares")
@@ -81,7 +82,7 @@ test "the card says which events keep a hunch's ending open, whether or not the 
 }
 
 test "on the last turn only the ending itself keeps it open, and one that's held back doesn't" {
-  tab = begin_with_hopes("love", "kept")
+  tab = begin_with_hopes(:love, :kept)
   for (chosen, refused) in steps.wedding_story[..5] { play(tab, chosen, refused) }
   press_hunch(tab, "Ada", "Ines stays")
   open_hope(tab, "Ada")
@@ -93,7 +94,7 @@ test "on the last turn only the ending itself keeps it open, and one that's held
 }
 
 test "a hunch can be changed and cleared, halfway through an offer" {
-  tab = begin_with_hopes("leaves", "kept")
+  tab = begin_with_hopes(:leaves, :kept)
   steps.mark(tab, "A room to let")
   (before, blank) = (tab.screen(), card_of(tab, "Ben"))
   open_hope(tab, "Ben")
@@ -109,7 +110,7 @@ test "a hunch can be changed and cleared, halfway through an offer" {
 }
 
 test "a card with a hunch is put away like any other, and marking one buys no time" {
-  tab = begin_with_hopes("leaves", "kept")
+  tab = begin_with_hopes(:leaves, :kept)
   before = tab.screen()
   open_hope(tab, "Ada")
   wait(20s)
@@ -129,7 +130,7 @@ test "a card with a hunch is put away like any other, and marking one buys no ti
 }
 
 test "a double click into the card marks no hunch" {
-  tab = begin_with_hopes("leaves", "kept")
+  tab = begin_with_hopes(:leaves, :kept)
   tab.resize(320, 568)
   tab.click("Ada’s hope")
   wait(1s)
@@ -138,14 +139,14 @@ test "a double click into the card marks no hunch" {
 }
 
 test "a new deal keeps no hunch from the last one" {
-  tab = begin_with_hopes("leaves", "kept")
+  tab = begin_with_hopes(:leaves, :kept)
   press_hunch(tab, "Ada", "A romance")
   for button in ["New story", "Drop it", "Deal the hopes"] { tab.click(button) }
   expect steps.saved_game(tab).hunches == Both { first: none, second: none }
 }
 
 test "a guessing card names its own player's last hunch, but marks nothing" {
-  tab = begin_with_hopes("leaves", "kept")
+  tab = begin_with_hopes(:leaves, :kept)
   press_hunch(tab, "Ada", "A romance")
   for (chosen, refused) in steps.wedding_story[..5] { play(tab, chosen, refused) }
   offer(tab, "Rice on the jetty", "Four winds")

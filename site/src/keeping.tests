@@ -23,7 +23,7 @@ test "a reload keeps half an offer" {
 }
 
 test "a guess that's made before a reload still counts" {
-  tab = steps.finish_with_hopes("sold", "love")
+  tab = steps.finish_with_hopes(:sold, :love)
   steps.guess(tab, "Ada", "A romance")
   tab.reload()
   steps.guess(tab, "Ben", "Ines stays")
@@ -43,7 +43,7 @@ const stored_text = `{"names":{"first":"Ada","second":"Ben"},"book":"tern_point"
 
 test "a game is stored as just this text, padded with spaces" {
   set_time_limit(120s)
-  tab = steps.begin_with_hopes("leaves", "kept", has_drawn: false)
+  tab = steps.begin_with_hopes(:leaves, :kept, at: :dealt)
   dealt = tab.stored(:session, "sitting") else panic("the sitting is saved")
 
   // Half of the draws give Ada "Ines returns" instead.
@@ -146,7 +146,7 @@ test "whether a failed save is reported doesn't depend on whether a hunch was ma
   was_dismissed = each(false, true)
   var screens = List<Text>()
   for has_hunch in [false, true] {
-    tab = steps.begin_with_hopes("leaves", "kept")
+    tab = steps.begin_with_hopes(:leaves, :kept)
     tab.set_storage_full(true)
     if was_dismissed {
       steps.mark(tab, "A room to let")
@@ -181,7 +181,7 @@ test "whether a failed save is reported doesn't depend on whether a hope was put
   was_dismissed = each(false, true)
   var screens = List<Text>()
   for draws_another in [false, true] {
-    tab = steps.begin_with_hopes("leaves", "kept", has_drawn: false)
+    tab = steps.begin_with_hopes(:leaves, :kept, at: :dealt)
     tab.set_storage_full(true)
     _ = steps.draw(tab, "Ada")
     if was_dismissed { tab.click("Dismiss") }

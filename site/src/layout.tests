@@ -185,7 +185,7 @@ test "the strings of beads fit, with the longest hunch and the widest names" {
 
 test "on the narrowest phone, an event's card has its strings, and the icons of what it rules out" {
   set_time_limit(120s)
-  tab = steps.begin_with_hopes("leaves", "kept")
+  tab = steps.begin_with_hopes(:leaves, :kept)
   tab.resize(320, 568)
   steps.play(tab, "A third letter", "A room to let")
   expect tab.texts(css(".event:last-child .title, .event:last-child .tugs"))

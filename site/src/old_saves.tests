@@ -88,3 +88,17 @@ test "one from halfway through has no hunches so far, and takes them from there 
     == List<Text>.filled(2, "No hunch") + List<Text>.filled(4, "“House kept”, right")
   expect tab.texts(css(".second .held")) == List.filled(6, "No hunch")
 }
+
+test "one with no more than the names, the hopes and who has drawn opens at Tern Point" {
+  (has_drawn, heading) =
+    each(("false", "Ada, draw your hope"), ("true", "Ben, pick two to offer Ada"))
+  tab = open_tab("/")
+  resume(
+    tab,
+    `{"names":{"first":"Ada","second":"Ben"},"playing":{"hopes":{"first":"leaves","second":"kept"},`
+      + `"has_drawn":{"first":`
+      + has_drawn
+      + `,"second":true},"turns":[]}}`,
+  )
+  expect tab.is_visible(heading) and tab.count(css(".page.tern_point")) == 1
+}

@@ -1,6 +1,7 @@
 // Steps that the page tests share. Ada is the first player, and Ben is the second.
 import json
 import test_tabs { BrowserTab, css, open_tab, wait }
+import ./game { none_for_either }
 import ./hopes { Hope }
 import ./map { Scene }
 import ./players { Both }
@@ -38,17 +39,9 @@ pub fn begin_story() -> BrowserTab {
 }
 
 // The deal is fixed by way of a saved game.
-pub fn begin_with_hopes(adas: Str, bens: Str, has_drawn: Bool = true) -> BrowserTab {
+pub fn begin_with_hopes(adas: Hope, bens: Hope, at: Screen = :opening) -> BrowserTab {
   tab = open_tab("/")
-  hopes = json.fill(`{"first": ?, "second": ?}`, adas, bens)
-  drawn = json.fill(`{"first": ?, "second": ?}`, has_drawn, has_drawn)
-  game = `{"hopes": ` + hopes + `, "has_drawn": ` + drawn + `, "turns": []}`
-  tab.store(
-    :session,
-    "sitting",
-    `{"names": {"first": "Ada", "second": "Ben"}, "playing": ` + game + "}",
-  )
-  tab.reload()
+  resume(tab, saved_at(at, hopes: Both { first: adas, second: bens }))
   tab
 }
 
@@ -57,25 +50,42 @@ pub fn saved_game(tab: BrowserTab) -> SavedGame {
   json.decode<Saved>(text).playing else panic("a game is saved")
 }
 
-pub table Screen | turns_played: Int {
-  home           | 0
-  drawing        | 0
-  offering       | 2
-  choosing       | 3
-  guessing       | 6
-  guessed        | 6
-  revealed       | 6
+// The events that are chosen and refused in a story that ends with Ines leaving, the house kept,
+// and a wedding.
+pub const wedding_story = [
+  ("A third letter", "A room to let"),
+  ("One candle", "Counting buckets"),
+  ("Father’s fiddle", "A cottage for two"),
+  ("A note in the lid", "Two fares"),
+  ("Asked again", "The timetable"),
+  ("Rice on the jetty", "Four winds"),
+]
+
+// The same story as a save has it, where any tale can tell it.
+fn wedding_turns() -> List<(Offer, Scene)> {
+  wedding_story.map(((chosen, refused)) => {
+    (one, other) = (scene_titled(chosen), scene_titled(refused))
+    (Offer { left: min(one, other), right: max(one, other) }, one)
+  })
 }
 
-// The turns of `wedding_story`.
-const wedding_turns: List<(Offer, Scene)> = [
-  (Offer { left: 2, right: 4 }, 4),
-  (Offer { left: 8, right: 10 }, 10),
-  (Offer { left: 11, right: 16 }, 11),
-  (Offer { left: 17, right: 18 }, 17),
-  (Offer { left: 26, right: 27 }, 26),
-  (Offer { left: 35, right: 36 }, 35),
-]
+fn scene_titled(title: Str) -> Scene {
+  Book.tern_point.tale().events.find_where(event => event.title == title)
+    else panic("Tern Point has this event")
+}
+
+// Points along the way to the wedding.
+pub table Screen | players_drawn: Int | turns_played: Int {
+  home           | 0                  | 0
+  dealt          | 0                  | 0
+  drawing        | 1                  | 0
+  opening        | 2                  | 0
+  offering       | 2                  | 2
+  choosing       | 2                  | 3
+  guessing       | 2                  | 6
+  guessed        | 2                  | 6
+  revealed       | 2                  | 6
+}
 
 // What a tab has saved once it has reached this screen. Both players have held `hunch` throughout.
 pub fn saved_at(
@@ -84,14 +94,14 @@ pub fn saved_at(
   hopes: Both<Hope> = Both { first: :stays, second: :kept },
   book: Book = :tern_point,
   hunch: Hope? = none,
-  put_back: Both<Hope?> = Both { first: none, second: none },
+  put_back: Both<Hope?> = none_for_either,
 ) -> Text {
   guesses: Both<Hope?> = Both { first: :love, second: :sold }
-  game = SavedGame {
+  playing = SavedGame {
     hopes,
-    has_drawn: Both { first: true, second: screen != :drawing },
-    turns: wedding_turns[..screen.turns_played],
-    offer: if screen == :choosing { wedding_turns[screen.turns_played].0 } else { none },
+    has_drawn: Both { first: screen.players_drawn >= 1, second: screen.players_drawn == 2 },
+    turns: wedding_turns()[..screen.turns_played],
+    offer: if screen == :choosing { wedding_turns()[screen.turns_played].0 } else { none },
     revealed_guesses: if screen == :revealed { guesses } else { none },
     hidden_guesses: if screen == :guessed { guesses } else { none },
     hunches: Both { first: hunch, second: hunch },
@@ -99,7 +109,7 @@ pub fn saved_at(
     put_back,
   }
 
-  json.encode(Saved { names, book, playing: if screen == :home { none } else { game } })
+  json.encode(Saved { names, book, playing: if screen == :home { none } else { playing } })
 }
 
 pub fn resume(tab: BrowserTab, saved: Str) {
@@ -128,18 +138,7 @@ pub fn play(tab: BrowserTab, chosen: Str, refused: Str) {
   tab.click("Let it happen")
 }
 
-// The events that are chosen and refused in a story that ends with Ines leaving, the house kept,
-// and a wedding.
-pub const wedding_story = [
-  ("A third letter", "A room to let"),
-  ("One candle", "Counting buckets"),
-  ("Father’s fiddle", "A cottage for two"),
-  ("A note in the lid", "Two fares"),
-  ("Asked again", "The timetable"),
-  ("Rice on the jetty", "Four winds"),
-]
-
-pub fn finish_with_hopes(adas: Str, bens: Str) -> BrowserTab {
+pub fn finish_with_hopes(adas: Hope, bens: Hope) -> BrowserTab {
   tab = begin_with_hopes(adas, bens)
   for (chosen, refused) in wedding_story { play(tab, chosen, refused) }
   tab

@@ -1,5 +1,6 @@
 // "How you read each other", and what the review says of hunches, after the wedding.
 import test_tabs { BrowserTab, css }
+import ./hopes { Hope }
 import ./steps { begin_with_hopes, guess, press_hunch }
 
 with test_tabs
@@ -10,7 +11,7 @@ data Press { before_move: Int, name: Text, label: Text }
 
 fn press(before_move: Int, name: Str, label: Str) -> Press { Press { before_move, name, label } }
 
-fn play_the_wedding(adas: Str, bens: Str, presses: [Press], reloads: Bool = false) -> BrowserTab {
+fn play_the_wedding(adas: Hope, bens: Hope, presses: [Press], reloads: Bool = false) -> BrowserTab {
   tab = begin_with_hopes(adas, bens)
   for move in 0..12 {
     for one in presses {
@@ -39,7 +40,7 @@ const ada_reads_ben_in_turn_3 = [
 
 test "each bead has the hunch held at its move, and what it showed, with or without reloads" {
   set_time_limit(120s)
-  tab = play_the_wedding("leaves", "kept", ada_reads_ben_in_turn_3, reloads: each(false, true))
+  tab = play_the_wedding(:leaves, :kept, ada_reads_ben_in_turn_3, reloads: each(false, true))
   steps.open_guess(tab, "Ada")
   expect tab.has_text(css(".last-hunch"), "House kept")
     and tab.count(css("[aria-pressed=true]")) == 0
@@ -75,8 +76,8 @@ test "each bead has the hunch held at its move, and what it showed, with or with
 
 test "a hunch that's cleared before the last move reads the friend only at the end" {
   tab = play_the_wedding(
-    "leaves",
-    "kept",
+    :leaves,
+    :kept,
     ada_reads_ben_in_turn_3[..] + [press(10, "Ada", "House kept")],
   )
   steps.open_guess(tab, "Ada")
@@ -88,21 +89,21 @@ test "a hunch that's cleared before the last move reads the friend only at the e
 }
 
 test "a right hunch doesn't make up for a wrong guess" {
-  tab = play_the_wedding("leaves", "kept", ada_reads_ben_in_turn_3)
+  tab = play_the_wedding(:leaves, :kept, ada_reads_ben_in_turn_3)
   guess_and_reveal(tab, "A romance", "Ines leaves")
   expect tab.texts(css(".reveal h2, .string.first h3"))
     == ["Both hopes came true, with some luck", "Ada had it, and let it go"]
 }
 
 test "a hunch that's marked after a player's last move is on none of their beads" {
-  tab = play_the_wedding("leaves", "kept", [press(11, "Ada", "House kept")])
+  tab = play_the_wedding(:leaves, :kept, [press(11, "Ada", "House kept")])
   guess_and_reveal(tab, "A romance", "Ines leaves")
   expect tab.texts(css(".first .held")) == List.filled(6, "No hunch")
   expect tab.texts(css(".string.first h3")) == ["Ada never read Ben"]
 }
 
 test "a run begins at a move of the player's own, and again after a move that broke it" {
-  tab = play_the_wedding("leaves", "kept", [
+  tab = play_the_wedding(:leaves, :kept, [
     press(0, "Ada", "House kept"), press(0, "Ben", "Ines leaves"), press(4, "Ben", "A romance"),
     press(5, "Ben", "Ines leaves"),
   ])
@@ -111,7 +112,7 @@ test "a run begins at a move of the player's own, and again after a move that br
 }
 
 test "the review gives the hunch at the losing offer, and not one that was marked just after it" {
-  tab = play_the_wedding("returns", "sold", [
+  tab = play_the_wedding(:returns, :sold, [
     press(1, "Ada", "A romance"), press(7, "Ada", "House sold"),
   ])
   steps.guess_and_turn_over(tab)
@@ -124,7 +125,7 @@ test "the review gives the hunch at the losing offer, and not one that was marke
 }
 
 test "the review says so when the losing choice was made with the right hunch" {
-  tab = play_the_wedding("leaves", "sold", [press(0, "Ben", "Ines leaves")])
+  tab = play_the_wedding(:leaves, :sold, [press(0, "Ben", "Ines leaves")])
   steps.guess_and_turn_over(tab)
   expect tab.texts(css(".review h2, .misreading")) == [
     "Turn 6 was the last when both hopes could still come true",
