@@ -2,8 +2,8 @@ import test_tabs { BrowserTab, css, open_tab, wait }
 import ./hopes { Hope }
 import ./players { Both }
 import ./steps {
-  begin_story, begin_with_hopes, draw, finish_with_hopes, guess, guess_and_turn_over, mark, offer,
-  play, reload_unchanged, show_hope, sit_down,
+  WayToGo, put_away, begin_story, begin_with_hopes, draw, finish_with_hopes, guess_and_reveal,
+  guess_anything_and_reveal, mark, offer, play, reload_unchanged, show_hope, sit_down,
 }
 
 test "the opening's relationships are strung between four hands" with test_tabs {
@@ -29,15 +29,7 @@ test "a hope that's left showing is put away" with test_tabs {
   tab.click("Ada, draw your hope")
   show_hope(tab, "Ada")
   expect tab.count(css(".wish")) == 1
-  match each(0..3) {
-    0 => tab.press("escape")
-    1 => wait(30s)
-    else => {
-      tab.hide()
-      tab.show()
-    }
-  }
-
+  put_away(tab, WayToGo.all[each(0..WayToGo.all.size)])
   expect tab.count(css(".wish")) == 0
   tab.click("Ben, draw your hope")
   expect tab.count(css(".wish")) == 0
@@ -116,8 +108,7 @@ test "a player can look at their own hope again on anyone's turn" with test_tabs
   tab = sit_down()
   wishes = [draw(tab, "Ada"), draw(tab, "Ben")]
   for i, name in ["Ada", "Ben"] {
-    tab.click("{name}’s hope")
-    show_hope(tab, name)
+    steps.open_hope(tab, name)
     expect tab.texts(css(".wish")) == [wishes[i]]
     tab.click("Hide my hope")
   }
@@ -163,8 +154,7 @@ test "a reload keeps the story and whose turn it is, but not a hope that was sho
   offer(tab, "One candle", "Counting buckets")
   before = tab.screen()
   for _ in 0..2 {
-    tab.click("Ada’s hope")
-    show_hope(tab, "Ada")
+    steps.open_hope(tab, "Ada")
     expect tab.texts(css(".wish")) == [wish]
     tab.reload()
     expect tab.screen() == before
@@ -187,7 +177,7 @@ test "a reload after every move changes nothing, and each player ends with the h
     reload_unchanged(tab)
   }
 
-  guess_and_turn_over(tab)
+  guess_anything_and_reveal(tab)
   reload_unchanged(tab)
   expect tab.texts(css(".wish")) == [adas, bens]
 }
@@ -218,16 +208,14 @@ test "until the hopes are turned over, the shared screen reads the same whatever
     for tab in [one, other] { tab.click("Close") }
   }
 
-  for tab in [one, other] { guess_and_turn_over(tab) }
+  for tab in [one, other] { guess_anything_and_reveal(tab) }
   expect one.screen() != other.screen()
 }
 
 test "the ending reveals each hope, whether it came true, and what the other guessed"
     with test_tabs {
   tab = finish_with_hopes(:sold, :love)
-  guess(tab, "Ada", "A romance")
-  guess(tab, "Ben", "Ines stays")
-  steps.turn_over(tab)
+  guess_and_reveal(tab, "A romance", "Ines stays")
   tab.reload()
   expect tab.texts(css(".hope-card .eyebrow")) == ["Ada hoped", "Ben hoped"]
   expect tab.texts(css(".wish"))
@@ -246,17 +234,13 @@ test "the verdict says whose hopes came true, when both guesses are right" with 
     ((Hope.stays, "Ines stays"), (Hope.sold, "House sold"), "It slipped through all your fingers"),
   )
   tab = finish_with_hopes(adas, bens)
-  guess(tab, "Ada", adas_guess)
-  guess(tab, "Ben", bens_guess)
-  steps.turn_over(tab)
+  guess_and_reveal(tab, adas_guess, bens_guess)
   expect tab.texts(css(".reveal h2")) == [verdict]
 }
 
 test "right guesses don't win a story that missed the agreement" with test_tabs {
   tab = finish_with_hopes(:leaves, :sold)
-  guess(tab, "Ada", "House sold")
-  guess(tab, "Ben", "Ines leaves")
-  steps.turn_over(tab)
+  guess_and_reveal(tab, "House sold", "Ines leaves")
   expect tab.texts(css(".reveal h2, .review h2, .nearly li")) == [
     "Only Ada’s hope came true",
     "Turn 6 was the last when both hopes could still come true",
@@ -269,9 +253,7 @@ test "a wrong guess doesn't hold it together, though no agreement was missed" wi
   (adas_guess, bens_guess) =
     each(("A romance", "A romance"), ("A romance", "Ines leaves"), ("House kept", "A romance"))
   tab = finish_with_hopes(:leaves, :kept)
-  guess(tab, "Ada", adas_guess)
-  guess(tab, "Ben", bens_guess)
-  steps.turn_over(tab)
+  guess_and_reveal(tab, adas_guess, bens_guess)
   expect tab.texts(css(".reveal h2")) == ["Both hopes came true, with some luck"]
   expect tab.has_text(css(".cause"), "no agreement was missed")
 }
@@ -313,7 +295,7 @@ test "the review names the last open turn, the move that lost it, and the way no
     ),
   )
   tab = finish_with_hopes(adas, bens)
-  guess_and_turn_over(tab)
+  guess_anything_and_reveal(tab)
   expect tab.texts(css(".review h2"))
     == ["Turn {turn} was the last when both hopes could still come true"]
   expect tab.texts(css(".ringed")) == ["{turn}"]
@@ -323,7 +305,7 @@ test "the review names the last open turn, the move that lost it, and the way no
 
 test "the review's map draws the missed step, and circles the agreement" with test_tabs {
   tab = finish_with_hopes(:leaves, :sold)
-  guess_and_turn_over(tab)
+  guess_anything_and_reveal(tab)
 
   // The fork is straight up at 175, and the agreement is a ninth of a turn on, at 208.
   expect tab.attribute(css(".missed"), "d") == "M 0.0 -175.0 L 133.7 -159.3"
@@ -335,7 +317,7 @@ test "the review's map draws the missed step, and circles the agreement" with te
 
 test "a story that grants both hopes has missed nothing" with test_tabs {
   tab = finish_with_hopes(:leaves, :kept)
-  guess_and_turn_over(tab)
+  guess_anything_and_reveal(tab)
   expect tab.is_visible("Both hopes stayed in reach right up to turn 6")
   expect tab.has_text(css(".cause"), "no agreement was missed")
     and tab.count(css(".nearly, .missed")) == 0
@@ -400,7 +382,7 @@ test "dropping a story asks first, and keeps the names" with test_tabs {
 
 test "dealing again starts afresh, with the seats swapped" with test_tabs {
   tab = finish_with_hopes(:leaves, :kept)
-  guess_and_turn_over(tab)
+  guess_anything_and_reveal(tab)
   tab.click("Swap seats and deal again")
   expect tab.count(css(".wish")) == 0
   _ = draw(tab, "Ada")
@@ -471,7 +453,7 @@ test "every screen fits a small phone, and each new prompt is scrolled into view
   }
 
   expect not tab.overflows_horizontally(css("html"))
-  guess_and_turn_over(tab)
+  guess_anything_and_reveal(tab)
   for button in ["Back to the tales", "Deal the hopes", "Ada, draw your hope"] {
     expect not tab.overflows_horizontally(css("html"))
     tab.click(button)
@@ -487,8 +469,7 @@ test "each hand has its character's name, in the corner where their string ends"
 
 test "a hope's card lists the three endings that grant it" with test_tabs {
   tab = begin_with_hopes(:leaves, :kept)
-  tab.click("Ben’s hope")
-  show_hope(tab, "Ben")
+  steps.open_hope(tab, "Ben")
   expect tab.texts(css(".wish")) == ["The house stays in the family."]
   expect tab.texts(css(".granting cite"))
     == ["Rice on the jetty", "The new pilot", "The first apple"]
@@ -497,7 +478,7 @@ test "a hope's card lists the three endings that grant it" with test_tabs {
 test "the last screen tells the real ending and the missed one, each with its own beads"
     with test_tabs {
   tab = finish_with_hopes(:returns, :shared)
-  guess_and_turn_over(tab)
+  guess_anything_and_reveal(tab)
   expect tab.has_text(css(".nearly .prose"), "They have kept her a peg.")
   expect tab.has_text(css(".journal section:last-child .prose"), "The roof has not leaked since.")
   for hope in ["leaves", "kept", "love", "returns", "shared", "farewell"] {
@@ -514,7 +495,7 @@ test "the review says what the key bead means, even if the story never leaned th
   play(tab, "The other debts", "The blue dress")
   play(tab, "A stone from the step", "Forty keys")
   play(tab, "Room on the sofa", "The open door")
-  guess_and_turn_over(tab)
+  guess_anything_and_reveal(tab)
   expect tab.texts(css(".hope-tag")).has("House kept")
 }
 

@@ -1,7 +1,7 @@
 // Putting a hope back, and drawing another. Ada is dealt "Ines leaves", and Ben "House kept".
 import test_tabs { BrowserTab, css, open_tab, wait }
 import ./hopes { Hope }
-import ./steps { draw, open_hope, resume, show_hope }
+import ./steps { WayToGo, put_away, draw, open_hope, resume, show_hope }
 
 with test_tabs
 
@@ -116,7 +116,7 @@ test "the story goes just as if the new hope had been dealt, and a rematch bring
 
   for either in [tab, twin] {
     for (chosen, refused) in steps.wedding_story { steps.play(either, chosen, refused) }
-    steps.guess_and_turn_over(either)
+    steps.guess_anything_and_reveal(either)
   }
 
   expect tab.texts(css(".wish")) == ["Ines leaves home for good.", wish]
@@ -150,15 +150,7 @@ test "a card is put away as ever after drawing another, which buys no time" {
   wait(20s)
   tab.click("Draw another")
   expect tab.is_focused(css(".scroller"))
-  match each(0..3) {
-    0 => tab.press("escape")
-    1 => wait(10s)
-    else => {
-      tab.hide()
-      tab.show()
-    }
-  }
-
+  put_away(tab, WayToGo.all[each(0..WayToGo.all.size)], time_left: 10s)
   expect tab.screen() == twin.screen()
 }
 

@@ -1,6 +1,6 @@
 // The private card on which each player guesses the other's hope.
 import test_tabs { BrowserTab, css, wait }
-import ./steps { begin_with_hopes, guess, open_guess }
+import ./steps { WayToGo, put_away, begin_with_hopes, guess, open_guess }
 
 with test_tabs
 
@@ -43,16 +43,7 @@ test "a guess that's left showing is put away, and kept" {
   wait(20s)
   tab.click("A farewell")
   expect tab.count(css(".choices")) == 1
-  match each(0..4) {
-    0 => tab.press("escape")
-    1 => wait(10s)
-    2 => tab.reload()
-    else => {
-      tab.hide()
-      tab.show()
-    }
-  }
-
+  put_away(tab, WayToGo.all[each(0..WayToGo.all.size)], time_left: 10s)
   expect tab.count(css("dialog")) == 0 and not tab.screen().contains("A farewell")
   open_guess(tab, "Ben")
   expect tab.count(css("[aria-pressed=true]")) == 0

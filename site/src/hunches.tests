@@ -2,7 +2,9 @@
 import test_tabs { BrowserTab, css, open_tab, wait }
 import ./hopes { Hope }
 import ./players { Both }
-import ./steps { begin_with_hopes, offer, open_hope, play, press_hunch, resume, saved_at }
+import ./steps {
+  WayToGo, put_away, begin_with_hopes, offer, open_hope, play, press_hunch, resume, saved_at,
+}
 
 with test_tabs
 
@@ -115,15 +117,7 @@ test "a card with a hunch is put away like any other, and marking one buys no ti
   open_hope(tab, "Ada")
   wait(20s)
   tab.click("A farewell")
-  match each(0..3) {
-    0 => tab.press("escape")
-    1 => wait(10s)
-    else => {
-      tab.hide()
-      tab.show()
-    }
-  }
-
+  put_away(tab, WayToGo.all[each(0..WayToGo.all.size)], time_left: 10s)
   expect tab.screen() == before
   open_hope(tab, "Ada")
   expect marked_hunch(tab) == ["A farewell"]

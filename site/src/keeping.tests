@@ -141,20 +141,29 @@ test "if the storage is full, the players are told, and can still play" {
   expect tab.texts(css(".prompt h2")) == ["Ada, pick two to offer Player 2"]
 }
 
-// The notice is on the shared screen, and a hunch is one more thing to save.
-test "whether a failed save is reported doesn't depend on whether a hunch was marked" {
+// The notice is on the shared screen, and a hunch or a hope that's put back is one more thing to
+// save.
+test "whether a failed save is reported doesn't depend on what was done on a private card" {
+  set_time_limit(120s)
+  (screen, card, button) = each(
+    (Screen.opening, "Ada’s hope", "A romance"),
+    (Screen.dealt, "Ada has drawn", "Draw another"),
+  )
   was_dismissed = each(false, true)
   var screens = List<Text>()
-  for has_hunch in [false, true] {
-    tab = steps.begin_with_hopes(:leaves, :kept)
+  for is_pressed in [false, true] {
+    tab = steps.begin_with_hopes(:leaves, :kept, at: screen)
     tab.set_storage_full(true)
-    if was_dismissed {
+    if screen == :dealt {
+      _ = steps.draw(tab, "Ada")
+    } else if was_dismissed {
       steps.mark(tab, "A room to let")
-      tab.click("Dismiss")
     }
 
-    steps.open_hope(tab, "Ada")
-    if has_hunch { tab.click("A romance") }
+    if was_dismissed { tab.click("Dismiss") }
+    tab.click(card)
+    steps.show_hope(tab, "Ada")
+    if is_pressed { tab.click(button) }
     tab.click("Hide my hope")
     screens.push(tab.screen())
   }
@@ -162,57 +171,24 @@ test "whether a failed save is reported doesn't depend on whether a hunch was ma
   expect screens[0] == screens[1]
 }
 
-test "a save takes the same room whatever the hunches, so they can't be what fills the storage" {
-  tab = open_tab("/")
-  var sizes = Set<Int>()
+test "a save takes the same room whatever its secrets, so they can't be what fills the storage" {
+  set_time_limit(120s)
 
   // No name that can be typed is longer than this in JSON.
   name = "\u{1}".repeat(16)
-  for hunch in [none, some(Hope.love), some(Hope.friendship)] {
-    resume(tab, saved_at(:guessed, names: Both { first: name, second: name }, hunch: hunch))
-    tab.click("Turn over the hopes")
-    sizes.add((tab.stored(:session, "sitting") else panic("the sitting is saved")).size)
-  }
-
-  expect sizes.size == 1
-}
-
-test "whether a failed save is reported doesn't depend on whether a hope was put back" {
-  was_dismissed = each(false, true)
-  var screens = List<Text>()
-  for draws_another in [false, true] {
-    tab = steps.begin_with_hopes(:leaves, :kept, at: :dealt)
-    tab.set_storage_full(true)
-    _ = steps.draw(tab, "Ada")
-    if was_dismissed { tab.click("Dismiss") }
-    tab.click("Ada has drawn")
-    steps.show_hope(tab, "Ada")
-    if draws_another { tab.click("Draw another") }
-    tab.click("Hide my hope")
-    screens.push(tab.screen())
-  }
-
-  expect screens[0] == screens[1]
-}
-
-test "the longest game's save takes the same room whether or not hopes were put back" {
+  names = Both { first: name, second: name }
+  longest = Both { first: Hope.returns, second: :friendship }
+  put_back = Both<Hope?> { first: :leaves, second: :farewell }
   tab = open_tab("/")
   var sizes = Set<Int>()
-  name = "\u{1}".repeat(16)
-  for put_back in [
-    Both<Hope?> { first: none, second: none },
-    Both<Hope?> { first: :leaves, second: :farewell },
+  for saved in [
+    saved_at(:guessed, names: names),
+    saved_at(:guessed, names: names, hunch: :love),
+    saved_at(:guessed, names: names, hunch: :friendship),
+    saved_at(:guessed, names: names, hopes: longest, hunch: :friendship),
+    saved_at(:guessed, names: names, hopes: longest, hunch: :friendship, put_back: put_back),
   ] {
-    resume(
-      tab,
-      saved_at(
-        :guessed,
-        names: Both { first: name, second: name },
-        hopes: Both { first: :returns, second: :friendship },
-        hunch: :friendship,
-        put_back: put_back,
-      ),
-    )
+    resume(tab, saved)
     tab.click("Turn over the hopes")
     sizes.add((tab.stored(:session, "sitting") else panic("the sitting is saved")).size)
   }

@@ -1,7 +1,7 @@
 // The last screen: the hopes turned over, the verdict and the review.
 import test_tabs { css, open_tab }
 import ./players { Both }
-import ./steps { guess, play, resume, saved_at }
+import ./steps { guess_and_reveal, play, resume, saved_at }
 
 with test_tabs
 
@@ -17,9 +17,7 @@ test "at the circus, the review finds an offer that was made with no hunch" {
   play(tab, "The whole deck", "An old suitcase")
   play(tab, "Patter", "No ringmaster")
   play(tab, "The hundredth year", "The company")
-  guess(tab, "Ada", "A friendship")
-  guess(tab, "Ben", "Pia returns")
-  steps.turn_over(tab)
+  guess_and_reveal(tab, "A friendship", "Pia returns")
   expect tab.texts(css(".reveal h2, .review h2, .cause, .misreading")) == [
     "Only Ada’s hope came true",
     "Turn 4 was the last when both hopes could still come true",

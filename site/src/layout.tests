@@ -55,8 +55,7 @@ test "every screen and dialog fits a narrow window, even with the widest names" 
 fn place_of_hide_button(tab: BrowserTab, book: Book, hope: Hope) -> BoundingBox {
   hopes = Both { first: hope, second: Hope.all[(Int(hope) + 3) % 9] }
   resume(tab, saved_at(:offering, hopes: hopes, book: book))
-  tab.click("Ada’s hope")
-  steps.show_hope(tab, "Ada")
+  steps.open_hope(tab, "Ada")
   wait(1s)
   place = tab.bounding_box("Hide my hope")
   tab.click("Hide my hope")

@@ -83,7 +83,7 @@ test "one from halfway through has no hunches so far, and takes them from there 
   steps.press_hunch(tab, "Ada", "House kept")
   tab.click("Let it happen")
   for (chosen, refused) in steps.wedding_story[3..] { steps.play(tab, chosen, refused) }
-  steps.guess_and_turn_over(tab)
+  steps.guess_anything_and_reveal(tab)
   expect tab.texts(css(".first .held"))
     == List<Text>.filled(2, "No hunch") + List<Text>.filled(4, "“House kept”, right")
   expect tab.texts(css(".second .held")) == List.filled(6, "No hunch")

@@ -162,8 +162,13 @@ pub fn turn_over(tab: BrowserTab) {
   tab.click("Turn over the hopes")
 }
 
-// For a test that doesn't mind what's guessed.
-pub fn guess_and_turn_over(tab: BrowserTab) {
+pub fn guess_and_reveal(tab: BrowserTab, adas: Str, bens: Str) {
+  guess(tab, "Ada", adas)
+  guess(tab, "Ben", bens)
+  turn_over(tab)
+}
+
+pub fn guess_anything_and_reveal(tab: BrowserTab) {
   for name in ["Ada", "Ben"] {
     open_guess(tab, name)
     tab.click(css(".choices button:first-child"))
@@ -176,6 +181,21 @@ pub fn guess_and_turn_over(tab: BrowserTab) {
 pub fn open_hope(tab: BrowserTab, name: Str) {
   tab.click("{name}’s hope")
   show_hope(tab, name)
+}
+
+// The ways that a private card goes, other than by its button.
+pub type WayToGo = escape | time_runs_out | reload | leaving_the_tab
+
+pub fn put_away(tab: BrowserTab, way: WayToGo, time_left: Duration = 30s) {
+  match way {
+    :escape => tab.press("escape")
+    :time_runs_out => wait(time_left)
+    :reload => tab.reload()
+    :leaving_the_tab => {
+      tab.hide()
+      tab.show()
+    }
+  }
 }
 
 // Marks a hunch, or clears it if it's marked already.

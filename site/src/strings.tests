@@ -1,7 +1,7 @@
 // "How you read each other", and what the review says of hunches, after the wedding.
 import test_tabs { BrowserTab, css }
 import ./hopes { Hope }
-import ./steps { begin_with_hopes, guess, press_hunch }
+import ./steps { begin_with_hopes, guess_and_reveal, press_hunch }
 
 with test_tabs
 
@@ -26,12 +26,6 @@ fn play_the_wedding(adas: Hope, bens: Hope, presses: [Press], reloads: Bool = fa
   }
 
   tab
-}
-
-fn guess_and_reveal(tab: BrowserTab, adas: Str, bens: Str) {
-  guess(tab, "Ada", adas)
-  guess(tab, "Ben", bens)
-  steps.turn_over(tab)
 }
 
 const ada_reads_ben_in_turn_3 = [
@@ -115,7 +109,7 @@ test "the review gives the hunch at the losing offer, and not one that was marke
   tab = play_the_wedding(:returns, :sold, [
     press(1, "Ada", "A romance"), press(7, "Ada", "House sold"),
   ])
-  steps.guess_and_turn_over(tab)
+  steps.guess_anything_and_reveal(tab)
   expect tab.texts(css(".review h2, .misreading")) == [
     "Turn 3 was the last when both hopes could still come true",
     "Ada’s hunch was “A romance”, which was wrong. Ben’s hope had shown in 1 of 3 moves.",
@@ -126,7 +120,7 @@ test "the review gives the hunch at the losing offer, and not one that was marke
 
 test "the review says so when the losing choice was made with the right hunch" {
   tab = play_the_wedding(:leaves, :sold, [press(0, "Ben", "Ines leaves")])
-  steps.guess_and_turn_over(tab)
+  steps.guess_anything_and_reveal(tab)
   expect tab.texts(css(".review h2, .misreading")) == [
     "Turn 6 was the last when both hopes could still come true",
     "Ben’s hunch was right. Ada’s hope had shown in 3 of 6 moves.",
