@@ -1,19 +1,16 @@
 // Putting a hope back, and drawing another. Ada is dealt "Ines leaves", and Ben "House kept".
-import test_tabs { BrowserTab, css, open_tab, wait }
+import test_tabs { BrowserTab, css, wait }
 import ./hopes { Hope }
-import ./steps { WayToGo, put_away, draw, open_hope, resume, show_hope }
+import ./steps {
+  WayToGo, draw, expect_both_cards_to_offer_another, expect_neither_card_to_offer_another,
+  open_early_hope, open_hope, put_away, resume,
+}
 
 with test_tabs
 
 const put_back_line = "You put back “Ines leaves”."
 
 fn dealt_tab() -> BrowserTab { steps.begin_with_hopes(:leaves, :kept, at: :dealt) }
-
-// Opens this player's card, whether or not they've drawn.
-fn open_card(tab: BrowserTab, name: Str) {
-  tab.click(css(".back", showing: name))
-  show_hope(tab, name)
-}
 
 // The wish, its label and its three endings.
 fn hope_shown(tab: BrowserTab) -> Text {
@@ -29,25 +26,9 @@ const adas_others: List<Text> = [
 // The button, or the line that it gives way to.
 fn chance(tab: BrowserTab) -> List<Text> { tab.texts(css(".another")) }
 
-fn expect_neither_card_to_offer_another(tab: BrowserTab) {
-  for name in ["Ada", "Ben"] {
-    open_hope(tab, name)
-    expect not tab.is_visible("Draw another") and not tab.screen().contains("put back")
-    tab.click("Hide my hope")
-  }
-}
-
-fn expect_both_cards_to_offer_another(tab: BrowserTab) {
-  for name in ["Ada", "Ben"] {
-    open_card(tab, name)
-    expect tab.is_visible("Draw another") and not tab.screen().contains("put back")
-    tab.click("Hide my hope")
-  }
-}
-
 test "drawing another changes the card, and nothing that the friend sees" {
   (tab, twin) = (dealt_tab(), dealt_tab())
-  open_card(tab, "Ada")
+  open_early_hope(tab, "Ada")
   tab.click("Draw another")
   expect adas_others.has(hope_shown(tab)) and chance(tab) == [put_back_line]
   expect tab.texts(css("dialog button")) == ["Hide my hope"]
@@ -55,7 +36,7 @@ test "drawing another changes the card, and nothing that the friend sees" {
   _ = draw(twin, "Ada")
   expect tab.screen() == twin.screen()
 
-  for either in [tab, twin] { open_card(either, "Ben") }
+  for either in [tab, twin] { open_early_hope(either, "Ben") }
   expect tab.screen() == twin.screen() and chance(tab) == ["Draw another"]
   expect tab.texts(css(".hope-card .hope-tag")) == ["House kept"]
 }
@@ -63,7 +44,7 @@ test "drawing another changes the card, and nothing that the friend sees" {
 test "a card that's opened again can draw another, while the friend has yet to draw" {
   tab = dealt_tab()
   _ = draw(tab, "Ada")
-  open_card(tab, "Ada")
+  open_early_hope(tab, "Ada")
   tab.click("Draw another")
   expect adas_others.has(hope_shown(tab)) and chance(tab) == [put_back_line]
 }
@@ -76,13 +57,13 @@ test "once both have drawn, neither card has the button" {
 
 test "a reload keeps the new hope and its line, and the line goes when the story begins" {
   (tab, twin) = (dealt_tab(), dealt_tab())
-  for either in [tab, twin] { open_card(either, "Ada") }
+  for either in [tab, twin] { open_early_hope(either, "Ada") }
   tab.click("Draw another")
   second = hope_shown(tab)
   for either in [tab, twin] { either.reload() }
   expect tab.count(css("dialog")) == 0 and tab.screen() == twin.screen()
   for _ in 0..2 {
-    open_card(tab, "Ada")
+    open_early_hope(tab, "Ada")
     expect hope_shown(tab) == second and chance(tab) == [put_back_line]
     tab.click("Hide my hope")
   }
@@ -97,7 +78,7 @@ test "the story goes just as if the new hope had been dealt, and a rematch bring
   set_time_limit(120s)
   tab = dealt_tab()
   _ = draw(tab, "Ada")
-  open_card(tab, "Ben")
+  open_early_hope(tab, "Ben")
   tab.click("Draw another")
   expect chance(tab) == ["You put back “House kept”."]
   wish = tab.texts(css(".wish"))[0]
@@ -134,7 +115,7 @@ test "the new hope is either of the other two answers to its question" {
   var seen = Set<Text>()
   for _ in 0..20 {
     resume(tab, saved)
-    open_card(tab, "Ada")
+    open_early_hope(tab, "Ada")
     tab.click("Draw another")
     seen.add(hope_shown(tab))
     tab.click("Hide my hope")
@@ -146,7 +127,7 @@ test "the new hope is either of the other two answers to its question" {
 test "a card is put away as ever after drawing another, which buys no time" {
   (tab, twin) = (dealt_tab(), dealt_tab())
   _ = draw(twin, "Ada")
-  open_card(tab, "Ada")
+  open_early_hope(tab, "Ada")
   wait(20s)
   tab.click("Draw another")
   expect tab.is_focused(css(".scroller"))
@@ -164,30 +145,4 @@ test "a double click into the card doesn't draw another" {
   wait(1s)
   tab.double_click("I’m Ada. Show my hope")
   expect chance(tab) == ["Draw another"]
-}
-
-test "in a save from before, nobody has put a hope back" {
-  tab = open_tab("/")
-  start = `{"names":{"first":"Ada","second":"Ben"},"book":"tern_point","playing":{`
-    + `"hopes":{"first":"leaves","second":"kept"},"hidden_guesses":{},"hunches":{},`
-  end = `},"picks":{"cards":[],"guesses":{}},"cards_put_away":2}`
-  resume(
-    tab,
-    start + `"has_drawn":{"first":true,"second":false},"turns":[],"past_hunches":[]` + end,
-  )
-  expect_both_cards_to_offer_another(tab)
-  resume(
-    tab,
-    start
-      + `"has_drawn":{"first":true,"second":true},"turns":[[{"left":2,"right":4},4]],`
-      + `"past_hunches":[null,null]`
-      + end,
-  )
-  expect_neither_card_to_offer_another(tab)
-}
-
-test "\"How to play\" says that a hope can be put back" {
-  tab = dealt_tab()
-  tab.click("How to play")
-  expect tab.has_text(css("dialog .rules"), "you may put yours back and draw another, once.")
 }

@@ -1,6 +1,6 @@
 // The private card on which each player guesses the other's hope.
 import test_tabs { BrowserTab, css, wait }
-import ./steps { WayToGo, put_away, begin_with_hopes, guess, open_guess }
+import ./steps { WayToGo, begin_with_hopes, guess, open_guess, put_away }
 
 with test_tabs
 

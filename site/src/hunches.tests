@@ -1,9 +1,9 @@
 // The hunches that a hope card offers.
-import test_tabs { BrowserTab, css, open_tab, wait }
+import test_tabs { BrowserTab, css, wait }
 import ./hopes { Hope }
 import ./players { Both }
 import ./steps {
-  WayToGo, put_away, begin_with_hopes, offer, open_hope, play, press_hunch, resume, saved_at,
+  WayToGo, begin_with_hopes, offer, open_hope, play, press_hunch, put_away, resume, saved_at,
 }
 
 with test_tabs

@@ -2,7 +2,10 @@
 import test_tabs { css, open_tab }
 import ./hopes { Hope }
 import ./players { Both }
-import ./steps { Screen, resume, saved_at }
+import ./steps {
+  Screen, draw, guess_anything_and_reveal, mark, offer, play, reload_unchanged, resume, saved_at,
+  sit_down,
+}
 
 with test_tabs
 
@@ -17,9 +20,44 @@ test "a reload before the deal keeps the names and the tale" {
 
 test "a reload keeps half an offer" {
   tab = steps.begin_story()
-  steps.mark(tab, "A room to let")
+  mark(tab, "A room to let")
   tab.reload()
   expect tab.texts(css("[aria-pressed=true] .title")) == ["A room to let"]
+}
+
+test "a reload keeps the story and whose turn it is, but not a hope that was showing" {
+  tab = sit_down()
+  wish = draw(tab, "Ada")
+  _ = draw(tab, "Ben")
+  play(tab, "A third letter", "A room to let")
+  offer(tab, "One candle", "Counting buckets")
+  before = tab.screen()
+  for _ in 0..2 {
+    steps.open_hope(tab, "Ada")
+    expect tab.texts(css(".wish")) == [wish]
+    tab.reload()
+    expect tab.screen() == before
+  }
+}
+
+test "a reload after every move changes nothing, and each player ends with the hope that they drew" {
+  set_time_limit(120s)
+  tab = sit_down()
+  bens = draw(tab, "Ben")
+  reload_unchanged(tab)
+  adas = draw(tab, "Ada")
+  for i, (chosen, refused) in steps.wedding_story {
+    offer(tab, chosen, refused)
+    reload_unchanged(tab)
+    expect tab.texts(css(".prompt .who")) == [["Ada", "Ben"][i % 2]]
+    mark(tab, chosen)
+    tab.click("Let it happen")
+    reload_unchanged(tab)
+  }
+
+  guess_anything_and_reveal(tab)
+  reload_unchanged(tab)
+  expect tab.texts(css(".wish")) == [adas, bens]
 }
 
 test "a guess that's made before a reload still counts" {
@@ -55,10 +93,10 @@ test "a game is stored as just this text, padded with spaces" {
     tab.click("Hide my hope")
   }
 
-  _ = steps.draw(tab, "Ben")
+  _ = draw(tab, "Ben")
   steps.press_hunch(tab, "Ben", "A romance")
-  steps.offer(tab, "A room to let", "A third letter")
-  steps.mark(tab, "A third letter")
+  offer(tab, "A room to let", "A third letter")
+  mark(tab, "A third letter")
   expect tab.stored(:session, "sitting") == stored_text.pad_end(1200)
 }
 
@@ -85,7 +123,7 @@ test "whichever control is used, on whichever screen, a reload changes nothing" 
     resume(tab, saved)
     for _ in 0..=control { tab.press("tab") }
     for key in ["x", "space", "escape"] { tab.press(key) }
-    steps.reload_unchanged(tab)
+    reload_unchanged(tab)
   }
 }
 
@@ -102,9 +140,9 @@ test "a new deal keeps no marked card or guess from the last one" {
 
   expect tab.count(css("[aria-pressed=true], .guessed")) == 1
   for button in ["New story", "Drop it", "Deal the hopes"] { tab.click(button) }
-  for name in ["Ada", "Ben"] { _ = steps.draw(tab, name) }
+  for name in ["Ada", "Ben"] { _ = draw(tab, name) }
   expect tab.count(css("[aria-pressed=true]")) == 0 and tab.count(css(".ending.bright")) == 9
-  for (chosen, refused) in steps.wedding_story { steps.play(tab, chosen, refused) }
+  for (chosen, refused) in steps.wedding_story { play(tab, chosen, refused) }
   expect tab.count(css("[aria-pressed=true], .guessed")) == 0
 }
 
@@ -133,8 +171,8 @@ test "if the storage is full, the players are told, and can still play" {
   tab.type("First player", "Ada")
   expect tab.screen().contains("couldn't be saved")
   tab.click("Deal the hopes")
-  for name in ["Ada", "Player 2"] { _ = steps.draw(tab, name) }
-  steps.play(tab, "A third letter", "A room to let")
+  for name in ["Ada", "Player 2"] { _ = draw(tab, name) }
+  play(tab, "A third letter", "A room to let")
   tab.hide()
   tab.show()
   tab.store(:local, "sitting", "read again")
@@ -155,9 +193,9 @@ test "whether a failed save is reported doesn't depend on what was done on a pri
     tab = steps.begin_with_hopes(:leaves, :kept, at: screen)
     tab.set_storage_full(true)
     if screen == :dealt {
-      _ = steps.draw(tab, "Ada")
+      _ = draw(tab, "Ada")
     } else if was_dismissed {
-      steps.mark(tab, "A room to let")
+      mark(tab, "A room to let")
     }
 
     if was_dismissed { tab.click("Dismiss") }

@@ -3,7 +3,7 @@ import test_tabs { BoundingBox, BrowserTab, css, open_tab, wait }
 import ./hopes { Hope }
 import ./players { Both }
 import ./shelf { Book }
-import ./steps { Screen, resume, saved_at }
+import ./steps { Screen, begin_with_hopes, guess_anything_and_reveal, play, resume, saved_at }
 
 with test_tabs
 
@@ -21,6 +21,24 @@ test "the six guesses fit the narrowest phone" {
   expect not tab.overflows_horizontally(css("html"))
   steps.open_guess(tab, "Ada")
   expect not tab.overflows_horizontally(css("dialog, .secret"))
+}
+
+test "every screen fits a small phone, and each new prompt is scrolled into view" {
+  set_time_limit(120s)
+  tab = begin_with_hopes(:stays, :sold)
+  tab.resize(360, 640)
+  for (chosen, refused) in steps.wedding_story {
+    expect not tab.overflows_horizontally(css("html"))
+    play(tab, chosen, refused)
+    expect 0.0 <= tab.bounding_box(css("h2:focus")).y < 640.0
+  }
+
+  expect not tab.overflows_horizontally(css("html"))
+  guess_anything_and_reveal(tab)
+  for button in ["Back to the tales", "Deal the hopes", "Ada, draw your hope"] {
+    expect not tab.overflows_horizontally(css("html"))
+    tab.click(button)
+  }
 }
 
 test "every screen and dialog fits a narrow window, even with the widest names" {
@@ -184,12 +202,12 @@ test "the strings of beads fit, with the longest hunch and the widest names" {
 
 test "on the narrowest phone, an event's card has its strings, and the icons of what it rules out" {
   set_time_limit(120s)
-  tab = steps.begin_with_hopes(:leaves, :kept)
+  tab = begin_with_hopes(:leaves, :kept)
   tab.resize(320, 568)
-  steps.play(tab, "A third letter", "A room to let")
+  play(tab, "A third letter", "A room to let")
   expect tab.texts(css(".event:last-child .title, .event:last-child .tugs"))
     == ["One candle", "Marit and Abel would be close, and Ines and Tomas steady."]
-  for (chosen, refused) in steps.wedding_story[1..3] { steps.play(tab, chosen, refused) }
+  for (chosen, refused) in steps.wedding_story[1..3] { play(tab, chosen, refused) }
   expect tab.texts(css(".event:first-child .title, .event:first-child .closed"))
     == ["A note in the lid", "The first apple", "Room on the sofa"]
   for (place, hopes, labels) in [

@@ -1,7 +1,10 @@
-// Saves from before the guesses counted, or before hunches, written out as the page wrote them
-// then.
+// Saves from before the guesses counted, before hunches or before "Draw another", written out as
+// the page wrote them then.
 import test_tabs { BrowserTab, css, open_tab }
-import ./steps { guess, open_guess, reload_unchanged, resume }
+import ./steps {
+  expect_both_cards_to_offer_another, expect_neither_card_to_offer_another, guess, open_guess,
+  reload_unchanged, resume,
+}
 
 with test_tabs
 
@@ -87,6 +90,26 @@ test "one from halfway through has no hunches so far, and takes them from there 
   expect tab.texts(css(".first .held"))
     == List<Text>.filled(2, "No hunch") + List<Text>.filled(4, "“House kept”, right")
   expect tab.texts(css(".second .held")) == List.filled(6, "No hunch")
+}
+
+test "in one from before \"Draw another\", nobody has put a hope back" {
+  tab = open_tab("/")
+  start = `{"names":{"first":"Ada","second":"Ben"},"book":"tern_point","playing":{`
+    + `"hopes":{"first":"leaves","second":"kept"},"hidden_guesses":{},"hunches":{},`
+  end = `},"picks":{"cards":[],"guesses":{}},"cards_put_away":2}`
+  resume(
+    tab,
+    start + `"has_drawn":{"first":true,"second":false},"turns":[],"past_hunches":[]` + end,
+  )
+  expect_both_cards_to_offer_another(tab)
+  resume(
+    tab,
+    start
+      + `"has_drawn":{"first":true,"second":true},"turns":[[{"left":2,"right":4},4]],`
+      + `"past_hunches":[null,null]`
+      + end,
+  )
+  expect_neither_card_to_offer_another(tab)
 }
 
 test "one with no more than the names, the hopes and who has drawn opens at Tern Point" {

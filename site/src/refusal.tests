@@ -8,6 +8,15 @@ with test_tabs
 
 const message = "Your last story couldn't be opened."
 
+test "a saved game whose hopes can't both come true isn't loaded" {
+  tab = open_tab("/")
+  saved = saved_at(:opening, hopes: Both { first: :leaves, second: :kept })
+  resume(tab, saved)
+  expect not tab.is_visible("Deal the hopes")
+  resume(tab, saved.replace("kept", each("stays", "nonsense")))
+  expect tab.is_visible("Deal the hopes")
+}
+
 test "hopes that make no deal, or a save that's cut short, are reported until the next deal" {
   whole = saved_at(:choosing)
   no_deal = saved_at(:choosing, hopes: Both { first: :leaves, second: :stays })

@@ -204,3 +204,25 @@ pub fn press_hunch(tab: BrowserTab, name: Str, label: Str) {
   tab.click(label)
   tab.click("Hide my hope")
 }
+
+// Opens this player's hope before the story, whether or not they've drawn.
+pub fn open_early_hope(tab: BrowserTab, name: Str) {
+  tab.click(css(".back", showing: name))
+  show_hope(tab, name)
+}
+
+pub fn expect_neither_card_to_offer_another(tab: BrowserTab) {
+  for name in ["Ada", "Ben"] {
+    open_hope(tab, name)
+    expect not tab.is_visible("Draw another") and not tab.screen().contains("put back")
+    tab.click("Hide my hope")
+  }
+}
+
+pub fn expect_both_cards_to_offer_another(tab: BrowserTab) {
+  for name in ["Ada", "Ben"] {
+    open_early_hope(tab, name)
+    expect tab.is_visible("Draw another") and not tab.screen().contains("put back")
+    tab.click("Hide my hope")
+  }
+}
