@@ -26,7 +26,7 @@ h1, h2, h3, p, ol, ul { margin: 0 }
 .page { max-width: 84rem; margin: 0 auto; padding: 0.9rem clamp(0.9rem, 2.5vw, 2rem) 1.5rem }
 
 /* A player's name can be in any of these, and may be wider than a phone. */
-h2, p, legend, button { overflow-wrap: anywhere }
+h2, p, button { overflow-wrap: anywhere }
 
 /* Each player has a color, and so does each question. */
 .first { --player: #7fd6c8 }

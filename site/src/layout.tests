@@ -1,27 +1,11 @@
 // Where things are on the screen. These run in Chromium.
 import test_tabs { BoundingBox, BrowserTab, css, open_tab, wait }
 import ./hopes { Hope }
-import ./players { Both }
+import ./players { Both, shown_name }
 import ./shelf { Book }
 import ./steps { Screen, begin_with_hopes, guess_anything_and_reveal, play, resume, saved_at }
 
 with test_tabs
-
-test "a long name in the verdict fits a phone" {
-  tab = open_tab("/")
-  tab.resize(360, 640)
-  resume(tab, saved_at(:revealed, names: Both { first: "Ada", second: "MOHAMMEDMAHMOUD" }))
-  expect not tab.overflows_horizontally(css("html"))
-}
-
-test "the six guesses fit the narrowest phone" {
-  tab = open_tab("/")
-  tab.resize(320, 568)
-  resume(tab, saved_at(:guessing))
-  expect not tab.overflows_horizontally(css("html"))
-  steps.open_guess(tab, "Ada")
-  expect not tab.overflows_horizontally(css("dialog, .secret"))
-}
 
 test "every screen fits a small phone, and each new prompt is scrolled into view" {
   set_time_limit(120s)
@@ -41,27 +25,35 @@ test "every screen fits a small phone, and each new prompt is scrolled into view
   }
 }
 
-test "every screen and dialog fits a narrow window, even with the widest names" {
+test "every screen and dialog fits a narrow window, with short names and with the widest" {
   set_time_limit(120s)
-  (book, width) = (each(Book.tern_point, Book.circus), each(320, 700))
-  name = "W".repeat(16)
+  widest = Both { first: "W".repeat(16), second: "W".repeat(16) }
+  (book, names, width, height): (Book, Both<Text>, Int, Int) = each(
+    (:tern_point, widest, 320, 568),
+    (:tern_point, widest, 700, 568),
+    (:circus, widest, 320, 568),
+    (:circus, widest, 700, 568),
+    (:tern_point, Both { first: "Ada", second: "Ben" }, 320, 568),
+    (:tern_point, Both { first: "Ada", second: "MOHAMMEDMAHMOUD" }, 360, 640),
+  )
+  (first, second) = (shown_name(names, :first), shown_name(names, :second))
   tab = open_tab("/")
-  tab.resize(width, 568)
+  tab.resize(width, height)
   for screen in Screen.all {
-    resume(tab, saved_at(screen, names: Both { first: name, second: name }, book: book))
+    resume(tab, saved_at(screen, names: names, book: book))
     expect not tab.overflows_horizontally(css("html"))
     if screen != :guessing { continue }
-    for button in ["Story so far", "How to play", "New story", "{name} 1’s hope"] {
+    for button in ["Story so far", "How to play", "New story", "{first}’s hope"] {
       tab.press("escape")
       tab.click(button)
       expect not tab.overflows_horizontally(css("dialog"))
     }
 
-    steps.show_hope(tab, "{name} 1")
+    steps.show_hope(tab, first)
     wait(1s)
     expect not tab.overflows_horizontally(css("dialog, .secret"))
     tab.press("escape")
-    for player in ["{name} 1", "{name} 2"] {
+    for player in [first, second] {
       steps.open_guess(tab, player)
       expect not tab.overflows_horizontally(css("dialog, .secret"))
       tab.press("escape")
@@ -78,13 +70,6 @@ fn place_of_hide_button(tab: BrowserTab, book: Book, hope: Hope) -> BoundingBox 
   place = tab.bounding_box("Hide my hope")
   tab.click("Hide my hope")
   place
-}
-
-test "a long wish leaves the pointer where a short one does" {
-  set_time_limit(120s)
-  tab = open_tab("/")
-  expect place_of_hide_button(tab, :circus, :friendship)
-    == place_of_hide_button(tab, :circus, :leaves)
 }
 
 test "the button that hides a hope is in the same place whatever the hope is" {

@@ -8,7 +8,8 @@ pub data Person { name: Text, role: Text }
 // A hope's `label` is short enough for a tag, and its `wish` is the sentence on its card.
 pub data Wording { label: Text, wish: Text }
 
-// A chapter's setting happens whichever event is chosen, so any event can follow any earlier one.
+// A chapter's setting happens whichever event is chosen. That doesn't stop an event from clashing
+// with an earlier one, so each has to be read against all that can follow it on the map.
 pub data Chapter { title: Text, setting: Text }
 
 pub data Event { title: Text, text: Text, tugs: List<Tug> }
